@@ -1,0 +1,151 @@
+// Finds the best line of thrust through a row of upright, evenly spaced joints.
+//
+// The stone can't be crushed and can't slide, so an arch stands exactly when some line of thrust
+// passes through every joint. All of the arithmetic is exact, so a line that just grazes an edge is
+// never misjudged.
+
+// Where two stones touch. `moment` is the turning effect, about this joint, of all of the weight to
+// its left.
+pub data Joint { low: Int, high: Int, moment: Int } where low < high
+
+// A line of thrust. Its height at joint i is (start + slope * i - bend * moment) / scale, which is
+// all that equilibrium allows. The horizontal thrust is scale / bend, and has no upper limit.
+pub data Line { start: i128, slope: i128, bend: i128, scale: i128 } where scale > 0 and bend >= 0
+
+// A joint that opens by `turn`. It pivots on its lower edge if that's positive, and on its upper
+// edge if it's negative.
+pub data Hinge { joint: Size, turn: Int }
+
+// How far a line strays from the middle of the joints at its worst, as `offset / room`. That's 0
+// for a line down the middle, and 1 for one that touches an edge.
+pub data Stray { offset: i128, room: i128 }
+
+// The best line, and the hinges that show why no line strays less.
+pub data Analysis { line: Line, hinges: List<Hinge>, stray: Stray }
+
+pub fn Analysis.stands(self) -> Bool { @stray.offset <= @stray.room }
+
+// The line's height at a joint, times its scale.
+pub fn Line.scaled_height(self, at: Int, joint: Joint) -> i128 {
+  @start + @slope * at - @bend * joint.moment
+}
+
+// There have to be at least four joints, and every block between two of them has to weigh
+// something.
+pub fn analyze(joints: [Joint]) -> Analysis {
+  require joints.size >= 4
+
+  hinges = weakest_mechanism(joints)
+  stray = forced_stray(joints, hinges)
+  line = line_through(joints, hinges, stray)
+  if not is_mechanism(joints, hinges) { panic("the hinges can't move") }
+  if not stays_within(joints, line, stray) { panic("the line isn't the best one") }
+  Analysis { line, hinges, stray }
+}
+
+// Every way for the arch to move forces all lines to stray by some amount, and the best line strays
+// by the largest of those. There are only a few thousand ways, so this tries them all.
+fn weakest_mechanism(joints: [Joint]) -> List<Hinge> {
+  var weakest = sagging(0, 1, 2)
+  var worst = forced_stray(joints, weakest)
+  for a in 0..joints.size {
+    for b in a + 1..joints.size {
+      for c in b + 1..joints.size {
+        keep_weaker(joints, sagging(a, b, c), edit weakest, edit worst)
+        for d in c + 1..joints.size {
+          keep_weaker(joints, swaying(joints, a, b, c, d), edit weakest, edit worst)
+        }
+      }
+    }
+  }
+
+  weakest
+}
+
+fn keep_weaker(joints: [Joint], hinges: [Hinge], edit weakest: List<Hinge>, edit worst: Stray) {
+  stray = forced_stray(joints, hinges)
+  if stray.offset * worst.room > worst.offset * stray.room { (weakest, worst) = (hinges, stray) }
+}
+
+// Three hinges, with the middle one dropping between the others.
+fn sagging(a: Size, b: Size, c: Size) -> List<Hinge> {
+  [
+    Hinge { joint: a, turn: c - b },
+    Hinge { joint: b, turn: a - c },
+    Hinge { joint: c, turn: b - a },
+  ]
+}
+
+// Four hinges on alternate edges, with one side of the arch dropping as the other is pushed up.
+// Of the two ways to sway, this is the one that forces lines to stray.
+fn swaying(joints: [Joint], a: Size, b: Size, c: Size, d: Size) -> [Hinge; 4] {
+  var hinges = [
+    Hinge { joint: a, turn: sag(joints, b, c, d) },
+    Hinge { joint: b, turn: -sag(joints, a, c, d) },
+    Hinge { joint: c, turn: sag(joints, a, b, d) },
+    Hinge { joint: d, turn: -sag(joints, a, b, c) },
+  ]
+  if forced_stray(joints, hinges).offset < 0 {
+    for edit hinge in hinges { hinge.turn = -hinge.turn }
+  }
+
+  hinges
+}
+
+// How sharply the weight between joints a and c bends a line at b. It's positive if there is any.
+fn sag(joints: [Joint], a: Size, b: Size, c: Size) -> Int {
+  (b - a) * (joints[c].moment - joints[b].moment) - (c - b) * (joints[b].moment - joints[a].moment)
+}
+
+// The least that any line can stray at these hinges.
+fn forced_stray(joints: [Joint], hinges: [Hinge]) -> Stray {
+  var offset: i128 = 0, room: i128 = 0
+  for hinge in hinges {
+    joint = joints[hinge.joint]
+    offset += hinge.turn * (joint.low + joint.high)
+    room += hinge.turn.abs() * (joint.high - joint.low)
+  }
+
+  Stray { offset, room }
+}
+
+// The line that strays by exactly `stray` at each hinge, toward the edge that it pivots on.
+fn line_through(joints: [Joint], hinges: [Hinge], stray: Stray) -> Line {
+  // These are multiplied by 2 * stray.room.
+  heights = hinges.map(hinge => {
+    joint = joints[hinge.joint]
+    from_middle = stray.offset * (joint.high - joint.low)
+    stray.room * (joint.low + joint.high) - from_middle * hinge.turn.sign()
+  })
+
+  (a, b, c) = (hinges[0].joint, hinges[1].joint, hinges[2].joint)
+  bend = (heights[1] - heights[0]) * (c - b) - (heights[2] - heights[1]) * (b - a)
+  sharpness = i128(sag(joints, a, b, c))
+  rise = (heights[1] - heights[0]) * sharpness + bend * (joints[b].moment - joints[a].moment)
+  slope = rise / (b - a)  // This divides exactly.
+  start = heights[0] * sharpness - slope * a + bend * joints[a].moment
+  Line { start, slope, bend, scale: 2 * stray.room * sharpness }
+}
+
+// Whether the arch can turn at these hinges while both banks stay still, without lifting its
+// weight.
+fn is_mechanism(joints: [Joint], hinges: [Hinge]) -> Bool {
+  var rotation = 0, drop = 0, work = 0
+  for hinge in hinges {
+    rotation += hinge.turn
+    drop += hinge.turn * hinge.joint
+    work += hinge.turn * joints[hinge.joint].moment
+  }
+
+  rotation == 0 and drop == 0 and work >= 0
+}
+
+fn stays_within(joints: [Joint], line: Line, stray: Stray) -> Bool {
+  for at, joint in joints {
+    from_middle = 2 * line.scaled_height(at, joint) - line.scale * (joint.low + joint.high)
+    allowed = stray.offset * line.scale * (joint.high - joint.low)
+    if from_middle.abs() * stray.room > allowed { return false }
+  }
+
+  true
+}
