@@ -3,6 +3,7 @@
 // The stone can't be crushed and can't slide, so an arch stands exactly when some line of thrust
 // passes through every joint. All of the arithmetic is exact, so a line that just grazes an edge is
 // never misjudged.
+part thrust_proof
 
 // Where two stones touch. `moment` is the turning effect, about this joint, of all of the weight to
 // its left.
@@ -18,7 +19,7 @@ pub data Hinge { joint: Size, turn: Int }
 
 // How far a line strays from the middle of the joints at its worst, as `offset / room`. That's 0
 // for a line down the middle, and 1 for one that touches an edge.
-pub data Stray { offset: i128, room: i128 }
+pub data Stray { offset: i128, room: i128 } where room > 0
 
 // The best line, and the hinges that show why no line strays less.
 pub data Analysis { line: Line, hinges: List<Hinge>, stray: Stray }
@@ -30,16 +31,64 @@ pub fn Line.scaled_height(self, at: Int, joint: Joint) -> i128 {
   @start + @slope * at - @bend * joint.moment
 }
 
+pub spec fn height_of(line: Line, at: Int, joint: Joint) -> Int {
+  line.start + line.slope * at - line.bend * joint.moment
+}
+
+// The line passes between the edges of every joint.
+pub spec fn fits(joints: [Joint], line: Line) -> Bool {
+  every at, joint in joints {
+    line.scale * joint.low <= height_of(line, at, joint) <= line.scale * joint.high
+  }
+}
+
+// The line passes this joint no further from its middle than `stray` allows.
+pub spec fn is_near(line: Line, at: Int, joint: Joint, stray: Stray) -> Bool {
+  from_middle = 2 * height_of(line, at, joint) - line.scale * (joint.low + joint.high)
+  allowed = stray.offset * line.scale * (joint.high - joint.low)
+  -allowed <= from_middle * stray.room <= allowed
+}
+
+pub spec fn is_within(joints: [Joint], line: Line, stray: Stray) -> Bool {
+  every at, joint in joints { is_near(line, at, joint, stray) }
+}
+
 // There have to be at least four joints, and every block between two of them has to weigh
 // something.
 pub fn analyze(joints: [Joint]) -> Analysis {
   require joints.size >= 4
+
+  // If it stands then its line fits, and if it doesn't then no line does.
+  claim if result.stands() { fits(joints, result.line) }
+  claim if not result.stands() {
+    every line: Line { not fits(joints, line) }
+  }
+
+  // The line strays no more than is reported, and no line strays less.
+  claim is_within(joints, result.line, result.stray)
+  claim every line: Line, other: Stray {
+    if is_within(joints, line, other) {
+      result.stray.offset * other.room <= other.offset * result.stray.room
+    }
+  }
 
   hinges = weakest_mechanism(joints)
   stray = forced_stray(joints, hinges)
   line = line_through(joints, hinges, stray)
   if not is_mechanism(joints, hinges) { panic("the hinges can't move") }
   if not stays_within(joints, line, stray) { panic("the line isn't the best one") }
+
+  proof fits_if_within(joints, line, stray)
+  prove every other: Line, bound: Stray {
+    if is_within(joints, other, bound) { stray.offset * bound.room <= bound.offset * stray.room }
+  } by {
+    none_strays_less(joints, hinges, other, bound)
+  }
+
+  prove every other: Line {
+    if fits(joints, other) { is_within(joints, other, Stray { offset: 1, room: 1 }) }
+  }
+
   Analysis { line, hinges, stray }
 }
 
@@ -99,8 +148,13 @@ fn sag(joints: [Joint], a: Size, b: Size, c: Size) -> Int {
 
 // The least that any line can stray at these hinges.
 fn forced_stray(joints: [Joint], hinges: [Hinge]) -> Stray {
+  claim result.offset == total_offset(joints, hinges) and result.room == total_room(joints, hinges)
+
   var offset: i128 = 0, room: i128 = 0
-  for hinge in hinges {
+  for at, hinge in hinges {
+    invariant offset == total_offset(joints, hinges[..at])
+    invariant room == total_room(joints, hinges[..at])
+
     joint = joints[hinge.joint]
     offset += hinge.turn * (joint.low + joint.high)
     room += hinge.turn.abs() * (joint.high - joint.low)
@@ -130,8 +184,14 @@ fn line_through(joints: [Joint], hinges: [Hinge], stray: Stray) -> Line {
 // Whether the arch can turn at these hinges while both banks stay still, without lifting its
 // weight.
 fn is_mechanism(joints: [Joint], hinges: [Hinge]) -> Bool {
+  claim if result { can_move(joints, hinges) }
+
   var rotation = 0, drop = 0, work = 0
-  for hinge in hinges {
+  for at, hinge in hinges {
+    invariant hinges[..at].all(done => done.joint < joints.size)
+    invariant rotation == total_rotation(hinges[..at]) and drop == total_drop(hinges[..at])
+    invariant work == total_work(joints, hinges[..at])
+
     rotation += hinge.turn
     drop += hinge.turn * hinge.joint
     work += hinge.turn * joints[hinge.joint].moment
@@ -141,6 +201,8 @@ fn is_mechanism(joints: [Joint], hinges: [Hinge]) -> Bool {
 }
 
 fn stays_within(joints: [Joint], line: Line, stray: Stray) -> Bool {
+  claim if result { is_within(joints, line, stray) }
+
   for at, joint in joints {
     from_middle = 2 * line.scaled_height(at, joint) - line.scale * (joint.low + joint.high)
     allowed = stray.offset * line.scale * (joint.high - joint.low)
