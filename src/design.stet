@@ -1,0 +1,87 @@
+// What the player has built in one gorge, and the changes that they can make to it.
+import ./gorge { Gorge, ceiling }
+
+pub const min_depth = 2
+const usual_depth = 3
+
+// `base` is the top of the scaffolding, which is where the block's underside rests. `depth` is the
+// block's, or 0 if none has been laid, and `ballast` is piled on top of it.
+pub data Bay { base: Int, depth: Size = 0, ballast: Size = 0 }
+
+pub fn Bay.is_laid(self) -> Bool { @depth > 0 }
+pub fn Bay.top(self) -> Int { @base + @depth + @ballast }
+
+pub type Change = lay | lift_off | raise | lower | thicken | thin | add_ballast | remove_ballast
+
+pub table Refusal | message: Str {
+  already_laid    | "There's a block here already."
+  no_block        | "There's no block here yet. Space lays one."
+  no_stone        | "Not enough stone. Thin another block to get some back."
+  no_ballast      | "No ballast left. Take some off another block."
+  bare            | "There's no ballast on this block."
+  too_thin        | "A block can't be cut any thinner."
+  too_high        | "The crane can't reach any higher."
+  too_low         | "Any lower, and it would be in the way of the ships."
+}
+
+pub type Design { pub readonly gorge: Gorge, pub readonly bays: List<Bay> }
+  // No design holds more stone or ballast than its gorge provides.
+  claim @bays.sum(bay => bay.depth) <= @gorge.stone
+  claim @bays.sum(bay => bay.ballast) <= @gorge.ballast
+
+// Bare scaffolding.
+pub fn Design.new(take gorge: Gorge) -> Design {
+  Design { bays: gorge.scaffold.map(base => Bay { base }), gorge }
+}
+
+pub fn Design.stone_left(self) -> Int {
+  claim result + @bays.sum(bay => bay.depth) == @gorge.stone
+
+  @gorge.stone - @bays.sum(bay => bay.depth)
+}
+
+pub fn Design.ballast_left(self) -> Int {
+  claim result + @bays.sum(bay => bay.ballast) == @gorge.ballast
+
+  @gorge.ballast - @bays.sum(bay => bay.ballast)
+}
+
+// Fails with a Refusal.
+pub fn Design.apply(edit self, at: Size, change: Change) {
+  require at < @bays.size
+
+  claim if fails { identical(self, old self) }
+  claim identical(@gorge, old @gorge) and @bays == (old @bays).with_item_at(at, @bays[at])
+
+  before = @bays[at]
+  after = changed(before, change, @new_block_depth())
+  if after.depth - before.depth > @stone_left() { fail Refusal.no_stone }
+  if after.ballast - before.ballast > @ballast_left() { fail Refusal.no_ballast }
+  if after.top() > ceiling { fail Refusal.too_high }
+  if after.base < @gorge.headroom(at) { fail Refusal.too_low }
+  @bays[at] = after
+}
+
+// A new block is cut thin if there isn't the stone to fill every empty bay at the usual depth.
+fn Design.new_block_depth(self) -> Size {
+  empty_bays = @bays.count(bay => not bay.is_laid())
+  is_plentiful = @gorge.stone >= usual_depth * @bays.size
+  if is_plentiful and @stone_left() >= usual_depth * empty_bays { usual_depth } else { min_depth }
+}
+
+fn changed(bay: Bay, change: Change, new_depth: Size) -> Bay {
+  match change {
+    :raise => Bay { ..bay, base: bay.base + 1 }
+    :lower => Bay { ..bay, base: bay.base - 1 }
+    :lay if bay.is_laid() => fail Refusal.already_laid
+    :lay => Bay { ..bay, depth: new_depth }
+    _ if not bay.is_laid() => fail Refusal.no_block
+    :lift_off => Bay { base: bay.base }
+    :thicken => Bay { ..bay, depth: bay.depth + 1 }
+    :thin if bay.depth <= min_depth => fail Refusal.too_thin
+    :thin => Bay { ..bay, depth: bay.depth - 1 }
+    :add_ballast => Bay { ..bay, ballast: bay.ballast + 1 }
+    :remove_ballast if bay.ballast == 0 => fail Refusal.bare
+    :remove_ballast => Bay { ..bay, ballast: bay.ballast - 1 }
+  }
+}

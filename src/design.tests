@@ -1,0 +1,66 @@
+import ./gorge { Ship }
+
+fn small_design(stone: Size) -> Design {
+  Design.new(Gorge {
+    name: "Test",
+    advice: "",
+    left_bank: 30,
+    right_bank: 30,
+    scaffold: [9, 32, 32, 9],
+    ships: [Ship { first: 1, last: 2, mast: 31 }],
+    stone,
+    ballast: 2,
+  })
+}
+
+test "blocks are cut thin when stone is short" {
+  var design = small_design(12), scarce = small_design(11)
+  design.apply(0, :lay)
+  design.apply(0, :thicken)
+  for at in 1..4 { design.apply(at, :lay) }
+  expect design.bays.map(bay => Int(bay.depth)) == [4, 2, 3, 3]
+
+  for at in 0..4 { scarce.apply(at, :lay) }
+  expect scarce.bays.all(bay => bay.depth == 2) and scarce.stone_left() == 3
+}
+
+test "the supplies run out, and lifting a block off returns it and its ballast" {
+  var design = small_design(3)
+  for change in [Change.lay, :thicken, :add_ballast, :add_ballast] { design.apply(0, change) }
+  expect design.apply(0, :thicken) fails Refusal.no_stone
+  expect design.apply(1, :lay) fails Refusal.no_stone
+  expect design.apply(0, :add_ballast) fails Refusal.no_ballast
+
+  design.apply(0, :lift_off)
+  expect design.stone_left() == 3 and design.ballast_left() == 2
+}
+
+test "the arch stays above the mast and within the crane's reach" {
+  var design = small_design(20)
+  design.apply(1, :lower)
+  expect design.apply(1, :lower) fails Refusal.too_low
+  for change in [Change.lay, :raise, :raise] { design.apply(1, change) }
+  expect design.apply(1, each(Change.raise, :thicken, :add_ballast)) fails Refusal.too_high
+}
+
+test "a change needs something to work on" {
+  var design = small_design(8)
+  expect design.apply(0, each(Change.thicken, :add_ballast, :lift_off)) fails Refusal.no_block
+  design.apply(0, :lay)
+  expect design.apply(0, :lay) fails Refusal.already_laid
+  expect design.apply(0, :thin) fails Refusal.too_thin
+  expect design.apply(0, :remove_ballast) fails Refusal.bare
+}
+
+test "no changes leave a sliver, loose ballast or a block out of bounds" (
+  steps: List<(u8, Change)>,
+) {
+  var design = small_design(12)
+  for (choice, change) in steps {
+    design.apply(choice % 4, change) catch _ {}
+    for at, bay in design.bays {
+      expect bay.depth >= 2 or (bay.depth == 0 and bay.ballast == 0)
+      expect bay.base >= [8, 31, 31, 8][at] and bay.top() <= 36
+    }
+  }
+}

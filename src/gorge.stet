@@ -1,0 +1,31 @@
+// A gorge is one level of the game.
+//
+// The span is divided into bays, each of which holds one block. Heights are counted from the bottom
+// of the screen, and a bay is `bay_width` of the same units wide. Weights and supplies are counted
+// in measures: one measure of stone or of ballast fills a bay one unit deep.
+
+pub const bay_width = 4
+pub const water_level = 4
+pub const lowest_base = 8
+pub const ceiling = 36
+
+// A ship whose mast has to pass under the bays from `first` to `last`.
+pub data Ship { first: Size, last: Size, mast: Int }
+
+pub data Gorge {
+  name: Text,
+  advice: Text,
+  left_bank: Int,
+  right_bank: Int,
+  scaffold: List<Int>,  // the height that the timber starts at, in each bay
+  ships: List<Ship>,
+  stone: Size,
+  ballast: Size,
+  cart: Size? = none,  // its weight
+}
+
+// The lowest that the underside of a bay's block may be, measured at its middle.
+pub fn Gorge.headroom(self, bay: Size) -> Int {
+  @ships.filter(ship => ship.first <= bay <= ship.last).map(ship => ship.mast).max()
+    else lowest_base
+}
