@@ -1,0 +1,159 @@
+// Turns a design into shapes and weights, and gives the verdict on it.
+//
+// Each block is a parallelogram with upright sides, cut to slope toward its neighbors. So its
+// weight is its depth, and acts at the middle of its bay. The same goes for its ballast.
+import ./design { Design }
+import ./gorge { bay_width }
+import ./plane { Point, Quad }
+import ./thrust { Joint }
+
+// The corners of a sloping block fall on quarters of a unit.
+const quarters = 4
+
+// `x` is where the cart's one axle is. It may be on either bank.
+pub data Cart { weight: Size, x: Int }
+
+// Where the line of thrust meets a joint. `offset` is 0 at the joint's middle, 1 at its upper edge
+// and -1 at its lower one.
+pub data Crossing { at: Point, offset: F64, escapes: Bool }
+
+pub data Pivot { joint: Size, at: Point, is_on_top: Bool }
+
+pub type Outcome =
+  | stands(margin: F64)  // the share of every joint's depth that the line doesn't need
+  | hinges(List<Pivot>)  // three or four, from left to right
+  | gaps(List<Point>)    // where a block is missing, or stones don't meet
+
+// `line` has a crossing for each joint, or none at all if a block is missing.
+pub data Verdict { outcome: Outcome, line: List<Crossing> }
+
+pub fn Verdict.stands(self) -> Bool { @outcome is :stands(_) }
+
+// An upright stretch, in quarters.
+data Face { low: Int, high: Int }
+
+pub fn span(design: Design) -> Int { design.bays.size * bay_width }
+
+// How far a block's right side is above its middle, in quarters.
+fn lean(design: Design, at: Size) -> Int {
+  bays = design.bays
+  if at == 0 { return 2 * (bays[1].base - bays[0].base) }
+  if at == bays.size - 1 { return 2 * (bays[at].base - bays[at - 1].base) }
+  bays[at + 1].base - bays[at - 1].base
+}
+
+// `side` is -1 for a block's left face, and 1 for its right.
+fn face(design: Design, at: Size, side: Int) -> Face {
+  low = quarters * design.bays[at].base + side * lean(design, at)
+  Face { low, high: low + quarters * design.bays[at].depth }
+}
+
+// What the two sides of a joint share. If they don't meet, `high` is no more than `low`. A cliff
+// takes thrust anywhere below its top.
+fn contact(design: Design, joint: Size) -> Face {
+  if joint == 0 {
+    return against_cliff(face(design, 0, -1), design.gorge.left_bank)
+  }
+
+  left = face(design, joint - 1, 1)
+  if joint == design.bays.size { return against_cliff(left, design.gorge.right_bank) }
+  right = face(design, joint, -1)
+  Face { low: max(left.low, right.low), high: min(left.high, right.high) }
+}
+
+fn against_cliff(stone: Face, bank: Int) -> Face {
+  Face { low: stone.low, high: min(stone.high, quarters * bank) }
+}
+
+fn moment(design: Design, cart: Cart?, joint: Size) -> Int {
+  x = joint * bay_width
+  var total = 0
+  for at, bay in design.bays[..joint] {
+    total += (bay.depth + bay.ballast) * (x - at * bay_width - bay_width / 2)
+  }
+
+  if cart is some(load) and load.x < x { total += load.weight * (x - load.x) }
+  total
+}
+
+fn point_on(joint: Size, height: F64) -> Point {
+  Point { x: F64(joint * bay_width), y: height / F64(quarters) }
+}
+
+// The layer of a bay that lies between these distances above the underside of its block.
+pub fn layer(design: Design, at: Size, from: Int, to: Int) -> Quad {
+  (left, right) = (face(design, at, -1).low, face(design, at, 1).low)
+  [
+    point_on(at, F64(left + quarters * from)),
+    point_on(at + 1, F64(right + quarters * from)),
+    point_on(at + 1, F64(right + quarters * to)),
+    point_on(at, F64(left + quarters * to)),
+  ]
+}
+
+// The joints at which laid stones miss each other, or miss a cliff.
+pub fn open_joints(design: Design) -> List<Point> {
+  var found = List<Point>()
+  for joint in 0..=design.bays.size {
+    beside = design.bays[max(joint - 1, 0)..min(joint + 1, design.bays.size)]
+    shared = contact(design, joint)
+    if beside.all(bay => bay.is_laid()) and shared.high <= shared.low {
+      found.push(point_on(joint, F64(shared.low + shared.high) / 2.0))
+    }
+  }
+
+  found
+}
+
+pub fn judge(design: Design, cart: Cart?) -> Verdict {
+  var gaps = open_joints(design)
+  for at, bay in design.bays {
+    if not bay.is_laid() {
+      gaps.push(Point { x: (F64(at) + 0.5) * F64(bay_width), y: F64(bay.base + 1) })
+    }
+  }
+
+  if design.bays.any(bay => not bay.is_laid()) { return Verdict { outcome: :gaps(gaps), line: [] } }
+
+  // No line can cross an open joint, but the one that's shown is aimed through the opening.
+  contacts = List.filled_by(design.bays.size + 1, joint => contact(design, joint))
+  joints = List.filled_by(contacts.size, joint => {
+    Face { low, high } = contacts[joint]
+    moment = moment(design, cart, joint)
+    if low < high {
+      Joint { low, high, moment }
+    } else {
+      Joint { low: high - 1, high: low + 1, moment }
+    }
+  })
+
+  analysis = thrust.analyze(joints)
+  line = List.filled_by(joints.size, at => crossing(analysis.line, at, joints[at], contacts[at]))
+  if not gaps.is_empty() { return Verdict { outcome: :gaps(gaps), line } }
+  if analysis.stands() {
+    return Verdict {
+      outcome: :stands(1.0 - F64(analysis.stray.offset) / F64(analysis.stray.room)),
+      line,
+    }
+  }
+
+  pivots = analysis.hinges.map(hinge => {
+    is_on_top = hinge.turn < 0
+    edge = if is_on_top { joints[hinge.joint].high } else { joints[hinge.joint].low }
+    Pivot { joint: hinge.joint, at: point_on(hinge.joint, F64(edge)), is_on_top }
+  })
+
+  Verdict { outcome: :hinges(pivots), line }
+}
+
+fn crossing(line: thrust.Line, at: Size, joint: Joint, shared: Face) -> Crossing {
+  scaled = line.scaled_height(at, joint)
+  height = F64(scaled) / F64(line.scale)
+  is_inside =
+    shared.low < shared.high and line.scale * shared.low <= scaled <= line.scale * shared.high
+  Crossing {
+    at: point_on(at, height),
+    offset: (2.0 * height - F64(joint.low + joint.high)) / F64(joint.high - joint.low),
+    escapes: not is_inside,
+  }
+}
