@@ -32,8 +32,6 @@ pub fn Verdict.stands(self) -> Bool { @outcome is :stands(_) }
 // An upright stretch, in quarters.
 data Face { low: Int, high: Int }
 
-pub fn span(design: Design) -> Int { design.bays.size * bay_width }
-
 // How far a block's right side is above its middle, in quarters.
 fn lean(design: Design, at: Size) -> Int {
   bays = design.bays

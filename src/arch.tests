@@ -138,7 +138,7 @@ test "the verdict agrees with a second method, as each bridge is spoiled a step 
       design.apply(rng.below(design.bays.size), changes[rng.below(changes.size)]) catch _ {}
     }
 
-    cart = Cart { weight: design.gorge.cart else 0, x: rng.below(span(design) + 1) }
+    cart = Cart { weight: design.gorge.cart else 0, x: rng.below(design.gorge.span() + 1) }
     verdict = judge(design, cart)
     expect verdict.stands() == model_stands(design, cart)
     expect verdict.stands() == verdict.line.all(crossing => not crossing.escapes)

@@ -24,6 +24,8 @@ pub data Gorge {
   cart: Size? = none,  // its weight
 }
 
+pub fn Gorge.span(self) -> Int { @scaffold.size * bay_width }
+
 // The lowest that the underside of a bay's block may be, measured at its middle.
 pub fn Gorge.headroom(self, bay: Size) -> Int {
   @ships.filter(ship => ship.first <= bay <= ship.last).map(ship => ship.mast).max()
