@@ -64,6 +64,12 @@ pub fn Stage.fill(edit self, corners: [Point], color: Rgb) {
   @picture.paint(corners.map(corner => @project(corner)), (_, _) => color)
 }
 
+// `shade` is given the column and row of each cell.
+pub fn Stage.fill_textured(edit self, corners: [Point], shade: fn(Int, Int) -> Rgb) {
+  projected = corners.map(corner => @project(corner))
+  @picture.paint(projected, (column, y) => shade(column, y / samples_per_row))
+}
+
 pub fn Stage.fill_box(edit self, low: Point, high: Point, color: Rgb) {
   @fill([low, Point { x: high.x, y: low.y }, high, Point { x: low.x, y: high.y }], color)
 }

@@ -1,16 +1,31 @@
 // What the screen shows, and what each key does.
 import extra/term_ui as ui
-import extra/tui { Style }
+import extra/tui { Run, Style }
+import ./arch
 import ./game { Action, Game }
 import ./scene
 import ./stage
 
 pub const tick = 33ms
 
+const usual = Style {}
+const heading = Style { bold: true }
+const warning = Style { color: :yellow, bold: true }
+
 table action_for(key: tui.Key) -> Action? {
-  :char('p') => :previous_gorge
-  :char('n') => :next_gorge
-  else       => none
+  :left or :char('a' | 'h')           => :left
+  :right or :char('d' | 'l')          => :right
+  :up or :char('w' | 'k')             => :change(:raise)
+  :down or :char('s' | 'j')           => :change(:lower)
+  :char(' ')                          => :change(:lay)
+  :char('x') or :backspace or :delete => :change(:lift_off)
+  :char('+' | '=')                    => :change(:thicken)
+  :char('-' | '_')                    => :change(:thin)
+  :char('b')                          => :change(:add_ballast)
+  :char('v')                          => :change(:remove_ballast)
+  :char('p')                          => :previous_gorge
+  :char('n')                          => :next_gorge
+  else                                => none
 }
 
 // This runs again after every key or timer, so change the state only inside a handler.
@@ -24,15 +39,51 @@ pub fn show(edit state: Game) {
     true
   })
 
-  site = state.design().gorge
-  ui.label(" {state.level + 1}/{state.designs.size} {site.name}", style: Style { bold: true })
+  title_bar(state)
   ui.canvas((edit frame) => {
-    if frame.columns >= stage.min_columns(site.scaffold.size) and frame.rows >= stage.min_rows {
+    if frame.columns >= stage.min_columns(state.design().bays.size)
+        and frame.rows >= stage.min_rows {
       scene.draw(edit frame, state)
     } else {
-      frame.put(1, 0, "Enlarge the window to see the gorge.", Style {})
+      frame.put(1, 0, "Enlarge the window to see the gorge.", usual)
     }
   })
 
-  ui.label(" {site.advice}")
+  (message, style) = status(state)
+  ui.label(" {message}", style)
+  key_bar([
+    ("←→", "move"),
+    ("Space", "lay"),
+    ("↑↓", "height"),
+    ("+-", "depth"),
+    ("b v", "ballast"),
+    ("q", "quit"),
+  ])
+}
+
+fn title_bar(state: Game) {
+  design = state.design()
+  site = design.gorge
+  ui.row(() => {
+    ui.label(" {state.level + 1}/{state.designs.size} {site.name}", heading, width: :fill)
+    ui.label("  Stone {design.stone_left()}/{site.stone}")
+    ui.label("  Ballast {design.ballast_left()}/{site.ballast} ")
+  })
+}
+
+fn status(state: Game) -> (Text, Style) {
+  if state.refusal is some(refusal) { return (refusal.message, warning) }
+  if not arch.open_joints(state.design()).is_empty() {
+    return ("The stones don't meet at X. Raise, lower or thicken them until they do.", warning)
+  }
+
+  (state.design().gorge.advice, usual)
+}
+
+fn key_bar(keys: [(Str, Str)]) {
+  runs = keys.flat_map(((key, help)) => {
+    [Run { text: " {key}", style: Style { color: :cyan, bold: true } }, Run { text: " {help} " }]
+  })
+
+  ui.styled_text(runs, wraps: false)
 }

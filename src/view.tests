@@ -1,4 +1,10 @@
 // A Session runs the view with no terminal.
+import ./design { Bay }
+
+const up = "\x1b[A"
+const down = "\x1b[B"
+const right = "\x1b[C"
+const left = "\x1b[D"
 
 type Player { state: Game = Game.new(), session: ui.Session = ui.Session.new((80, 24)) }
 
@@ -24,5 +30,30 @@ test "a window of any size shows the gorge, or asks for more room" {
   (columns, rows) = (each(0, 1, 39, 40, 41, 200), each(0, 1, 12, 13, 60))
   player.session.resize((columns, rows))
   screen = player.screen()
-  if columns >= 39 and rows >= 12 { expect screen.contains("Enlarge") != screen.contains("▄") }
+  if columns >= 39 and rows >= 13 { expect screen.contains("Enlarge") != screen.contains("▄") }
+}
+
+test "the keys lay, shape and ballast the selected block" {
+  var player = Player {}
+  screen = player.press("  {left}{up}{up}{down}++-bbv{right} {left}x")
+  expect player.state.design().bays[..3]
+    == [Bay { base: 15, depth: 3 }, Bay { base: 20, depth: 4, ballast: 1 }, Bay { base: 22 }]
+  expect screen.contains("Stone 41/48") and screen.contains("Ballast 11/12")
+}
+
+test "a refusal is explained until the next key" {
+  var player = Player {}
+  expect player.press("b").contains("There's no block here yet")
+  expect player.press(right).contains("Lay a block in every bay")
+}
+
+test "stones that don't meet are marked" {
+  var player = Player {}
+  expect player.press(" {left}{up.repeat(6)}").count("X") == 2
+}
+
+test "each gorge keeps its own design" {
+  var player = Player {}
+  expect player.press("  n").contains("Stone 42/42")
+  expect player.press(" p").contains("Stone 42/48")
 }
