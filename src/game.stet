@@ -1,31 +1,57 @@
 // The whole game, and what the player can do to it. It knows nothing about the screen or the keys.
+import ./arch { Verdict }
 import ./design { Change, Design, Refusal }
 import ./gorges
+import ./trial { Trial }
 
 pub type Game {
   pub readonly designs: List<Design>,  // one for each gorge
   pub readonly level: Size = 0,
-  pub readonly cursor: Size = 0,          // the selected bay
-  pub readonly refusal: Refusal? = none,  // why the last action did nothing
+  pub readonly cursor: Size = 0,               // the selected bay
+  pub readonly refusal: Refusal? = none,       // why the last action did nothing
+  pub readonly trial: Trial? = none,           // none while the scaffolding is up
+  pub readonly last_verdict: Verdict? = none,  // in this gorge, to guide the next try
+  pub readonly bridged: Set<Size> = Set(),     // levels
   pub readonly ticks: Size = 0,
 }
 
-pub type Action = left | right | change(Change) | previous_gorge | next_gorge
+pub type Action =
+  | left
+  | right
+  | change(Change)
+  | go_on  // pulls the scaffolding, or leaves a gorge that's been bridged
+  | restore
+  | previous_gorge
+  | next_gorge
 
 pub fn Game.new() -> Game { Game { designs: gorges.all.map(site => Design.new(site)) } }
 
 pub fn Game.design(self) -> read Design { @designs[@level] }
 
 pub fn Game.act(edit self, action: Action) {
+  // Only building changes a design, and nothing can be built while the scaffolding is out.
+  claim if action is not :change(_) or old @trial is not none { identical(@designs, old @designs) }
+
+  // One key brings the scaffolding back, in the same gorge and with the same bay selected.
+  claim if action is :restore {
+    @trial is none and @level == old @level and @cursor == old @cursor
+  }
+
   @refusal = none
   match action {
+    :left | :right | :change(_) if @trial is not none => {}
     :left => if @cursor > 0 { @cursor -= 1 }
     :right => @move_right()
     :change(change) => @change(change)
     :previous_gorge => if @level > 0 { @visit(@level - 1) }
-    :next_gorge => if @level + 1 < @designs.size { @visit(@level + 1) }
+    :next_gorge => @visit_next()
+    :go_on if @trial is none => @trial = Trial.new(@design())
+    :go_on => if @is_standing() { @visit_next() }
+    :restore => if @trial.take() is some(ended) { @last_verdict = ended.verdict }
   }
 }
+
+pub fn Game.is_standing(self) -> Bool { @trial is some(current) and current.phase is :standing }
 
 fn Game.move_right(edit self) {
   if @cursor + 1 < @design().bays.size { @cursor += 1 }
@@ -43,6 +69,19 @@ fn Game.change(edit self, change: Change) {
   if change is :lay { @move_right() }
 }
 
-fn Game.visit(edit self, level: Size) { (@level, @cursor) = (level, 0) }
+fn Game.visit_next(edit self) {
+  if @level + 1 < @designs.size { @visit(@level + 1) }
+}
 
-pub fn Game.tick(edit self) { @ticks += 1 }
+fn Game.visit(edit self, level: Size) {
+  (@level, @cursor, @trial, @last_verdict) = (level, 0, none, none)
+}
+
+pub fn Game.tick(edit self) {
+  // However the arch falls, the design is left alone.
+  claim identical(@designs, old @designs) and @level == old @level and @cursor == old @cursor
+
+  @ticks += 1
+  if edit @trial is some(current) { current.tick() }
+  if @is_standing() { @bridged.add(@level) }
+}

@@ -26,8 +26,8 @@ fn blend_channel(from: u8, to: u8, part: F64) -> u8 {
 
 pub fn Rgb.color(self) -> tui.Color { :rgb(@red, @green, @blue) }
 
-// A character that's shown over a cell's average color.
-data Mark { char: Char, color: Rgb }
+// A character that's shown in place of a cell's samples.
+data Mark { char: Char, color: Rgb, background: Rgb }
 
 data Cell { samples: [Rgb; 8], mark: Mark? = none }
 
@@ -77,7 +77,14 @@ fn Picture.cell_at(self, point: Point) -> Int? {
 }
 
 pub fn Picture.mark(edit self, point: Point, char: Char, color: Rgb) {
-  if @cell_at(point) is some(at) { @cells[at].mark = Mark { char, color } }
+  at = @cell_at(point) else return
+  @cells[at].mark = Mark { char, color, background: average(@cells[at].samples) }
+}
+
+// A white character on a cell of its own color.
+pub fn Picture.badge(edit self, point: Point, char: Char, color: Rgb) {
+  at = @cell_at(point) else return
+  @cells[at].mark = Mark { char, color: rgb(255, 255, 255), background: color }
 }
 
 const blank_braille = 0x2800
@@ -85,15 +92,24 @@ const blank_braille = 0x2800
 // The bit for each of a Braille cell's dots, by row from the bottom and then by column.
 const braille_bits = [[0x40, 0x80], [0x04, 0x20], [0x02, 0x10], [0x01, 0x08]]
 
-// Adds a Braille dot, for lines that are finer than a cell. A cell's dots all take the last color.
+// Adds a point of a line that's finer than a cell, as Braille dots. It's two dots thick where the
+// cell has room, since one is hard to see. The cell takes on the color that's under the point, so a
+// line that's just inside a shape doesn't seem to be outside it.
 pub fn Picture.dot(edit self, point: Point, color: Rgb) {
   at = @cell_at(point) else return
-  row = (point.y / 2.0).floor().to_int_clamped(0, Int.max_value()) % 4
+  edit cell = @cells[at]
+  sample = point.y.floor().to_int_clamped(0, Int.max_value()) % samples_per_row
   column = (point.x * 2.0).floor().to_int_clamped(0, Int.max_value()) % 2
-  var code = blank_braille | braille_bits[row][column]
-  if @cells[at].mark is some(mark) and mark.char is '\u{2800}'..='⣿' { code |= Int(mark.char) }
+  var code = blank_braille
+  code |= braille_bits[max(sample - 1, 0) / 2][column]
+    | braille_bits[min(sample + 1, 7) / 2][column]
+  if cell.mark is some(mark) and mark.char is '⠁'..='⣿' { code |= Int(mark.char) }
   char = Char.of(u32(code)) else panic("every Braille pattern is a character")
-  @cells[at].mark = Mark { char, color }
+  cell.mark = Mark {
+    char,
+    color,
+    background: average(cell.samples).blend(cell.samples[sample], 0.7),
+  }
 }
 
 const lower_blocks: [Str; 8] = [" ", "▁", "▂", "▃", "▄", "▅", "▆", "▇"]
@@ -102,12 +118,7 @@ pub fn Picture.show(self, edit frame: Frame) {
   for at, cell in @cells {
     (column, row) = (at % @columns, @rows - 1 - at / @columns)
     if cell.mark is some(mark) {
-      style = Style {
-        color: mark.color.color(),
-        background: average(cell.samples).color(),
-        bold: true,
-      }
-
+      style = Style { color: mark.color.color(), background: mark.background.color(), bold: true }
       frame.put(column, row, "{mark.char}", style)
       continue
     }

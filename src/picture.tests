@@ -15,10 +15,10 @@ test "a gentle slope climbs an eighth of a cell at a time" {
 
 test "dots in one cell join up, and paint covers them" {
   var picture = Picture.new(2, 1)
-  picture.dot(Point { x: 0.2, y: 1.0 }, white)
+  picture.dot(Point { x: 0.2, y: 0.5 }, white)
   picture.dot(Point { x: 0.7, y: 7.0 }, white)
-  picture.dot(Point { x: 1.2, y: 1.0 }, white)
-  expect text_of(picture).trim_end() == "⡈⡀"
+  picture.dot(Point { x: 1.2, y: 4.0 }, white)
+  expect text_of(picture).trim_end() == "⡈⠆"
 
   picture.paint_column(1, 0.0, 4.0, _ => white)
   expect text_of(picture).trim_end() == "⡈▄"

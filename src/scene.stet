@@ -1,13 +1,13 @@
 // Paints the game as it stands, from back to front.
 import extra/tui { Frame }
 import ./arch
+import ./design { Design }
 import ./game { Game }
 import ./landscape
-import ./picture { rgb }
+import ./overlay
 import ./stage { Stage }
+import ./trial { Trial, striking_ticks }
 import ./works
-
-const alarm = rgb(255, 32, 32)
 
 pub fn draw(edit frame: Frame, state: Game) {
   site = state.design().gorge
@@ -15,8 +15,17 @@ pub fn draw(edit frame: Frame, state: Game) {
   landscape.paint_distance(edit stage, site)
   landscape.paint_cliffs(edit stage, site)
   for ship in site.ships { landscape.paint_ship(edit stage, ship) }
-  paint_building(edit stage, state)
+  if state.trial is some(current) {
+    paint_trial(edit stage, state.design(), current)
+  } else {
+    paint_building(edit stage, state)
+  }
+
   landscape.paint_river(edit stage, state.ticks)
+  if state.trial is some(current) and current.phase is :straining | :fallen {
+    overlay.mark_escapes(edit stage, current.verdict)
+  }
+
   stage.show(edit frame)
 }
 
@@ -25,5 +34,26 @@ fn paint_building(edit stage: Stage, state: Game) {
   works.paint_scaffold(edit stage, design, 0.0)
   works.paint_masonry(edit stage, design)
   works.paint_cursor(edit stage, design, state.cursor)
-  for gap in arch.open_joints(design) { stage.mark(gap, 'X', alarm) }
+  if state.last_verdict is some(verdict) and verdict.outcome is :hinges(_) {
+    overlay.mark_escapes(edit stage, verdict)
+  }
+
+  overlay.mark_gaps(edit stage, arch.open_joints(design))
+}
+
+fn paint_trial(edit stage: Stage, design: Design, current: Trial) {
+  var shown = 1.0
+  if current.phase is :striking {
+    progress = F64(current.age) / F64(striking_ticks)
+    works.paint_scaffold(edit stage, design, 70.0 * progress * progress)
+    shown = 1.5 * progress - 0.5
+  }
+
+  if current.phase is :fallen {
+    works.paint_ghost(edit stage, design)
+  } else {
+    works.paint_masonry(edit stage, design)
+  }
+
+  overlay.draw_line(edit stage, current.verdict.line, shown)
 }

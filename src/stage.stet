@@ -87,6 +87,20 @@ pub fn Stage.mark(edit self, point: Point, char: Char, color: Rgb) {
   @picture.mark(@project(point), char, color)
 }
 
+// A badge that would be above or below the picture stays at its edge, so that it's never missed.
+pub fn Stage.badge(edit self, point: Point, char: Char, color: Rgb) {
+  y = point.y.clamp(0.0, @top() - @cell().y / 2.0)
+  @picture.badge(@project(Point { x: point.x, y }), char, color)
+}
+
+pub fn Stage.dot(edit self, point: Point, color: Rgb) { @picture.dot(@project(point), color) }
+
+// How many dots it takes to join two points with no breaks.
+pub fn Stage.dots_between(self, from: Point, to: Point) -> Int {
+  (across, up) = ((to.x - from.x).abs() / @cell().x, (to.y - from.y).abs() / @cell().y)
+  max(2.0 * across, 4.0 * up).ceil().to_int_clamped(1, Int.max_value())
+}
+
 pub fn Stage.show(self, edit frame: Frame) { @picture.show(edit frame) }
 
 // A number from 0 up to 1 that looks random, but is always the same for one place.

@@ -5,12 +5,16 @@ import ./arch
 import ./game { Action, Game }
 import ./scene
 import ./stage
+import ./trial { Trial }
 
 pub const tick = 33ms
 
 const usual = Style {}
 const heading = Style { bold: true }
 const warning = Style { color: :yellow, bold: true }
+const good_news = Style { color: :green, bold: true }
+const bad_news = Style { color: :red, bold: true }
+const key_style = Style { color: :cyan, bold: true }
 
 table action_for(key: tui.Key) -> Action? {
   :left or :char('a' | 'h')           => :left
@@ -23,6 +27,8 @@ table action_for(key: tui.Key) -> Action? {
   :char('-' | '_')                    => :change(:thin)
   :char('b')                          => :change(:add_ballast)
   :char('v')                          => :change(:remove_ballast)
+  :enter                              => :go_on
+  :char('r')                          => :restore
   :char('p')                          => :previous_gorge
   :char('n')                          => :next_gorge
   else                                => none
@@ -51,27 +57,22 @@ pub fn show(edit state: Game) {
 
   (message, style) = status(state)
   ui.label(" {message}", style)
-  key_bar([
-    ("←→", "move"),
-    ("Space", "lay"),
-    ("↑↓", "height"),
-    ("+-", "depth"),
-    ("b v", "ballast"),
-    ("q", "quit"),
-  ])
+  key_bar(state)
 }
 
 fn title_bar(state: Game) {
   design = state.design()
   site = design.gorge
   ui.row(() => {
-    ui.label(" {state.level + 1}/{state.designs.size} {site.name}", heading, width: :fill)
+    done = if state.bridged.has(state.level) { " (bridged)" } else { "" }
+    ui.label(" {state.level + 1}/{state.designs.size} {site.name}{done}", heading, width: :fill)
     ui.label("  Stone {design.stone_left()}/{site.stone}")
     ui.label("  Ballast {design.ballast_left()}/{site.ballast} ")
   })
 }
 
 fn status(state: Game) -> (Text, Style) {
+  if state.trial is some(current) { return trial_status(state, current) }
   if state.refusal is some(refusal) { return (refusal.message, warning) }
   if not arch.open_joints(state.design()).is_empty() {
     return ("The stones don't meet at X. Raise, lower or thicken them until they do.", warning)
@@ -80,9 +81,44 @@ fn status(state: Game) -> (Text, Style) {
   (state.design().gorge.advice, usual)
 }
 
-fn key_bar(keys: [(Str, Str)]) {
+fn trial_status(state: Game, current: Trial) -> (Text, Style) {
+  if current.phase is :striking { return ("Out comes the scaffolding…", usual) }
+  match current.verdict.outcome {
+    :stands(margin) => (victory(state, margin), good_news)
+    :gaps(_) =>
+      ("No line of thrust can cross the gap at X, so nothing holds the arch up.", bad_news)
+    :hinges(_) if current.phase is :fallen => {
+      ("The best line escaped. Raise the arch at ▲, and lower it or add weight at ▼.", bad_news)
+    }
+    :hinges(_) => ("No line of thrust fits! Even the best one escapes, at ▲ and ▼.", bad_news)
+  }
+}
+
+fn victory(state: Game, margin: F64) -> Text {
+  spare = "with {(100.0 * margin).floor()}% of its depth to spare."
+  is_all_done = state.bridged.size == state.designs.size
+  "It stands, {spare}{if is_all_done { " Every gorge is bridged!" } else { "" }}"
+}
+
+const building_keys: List<(Text, Text)> = [
+  ("←→", "move"),
+  ("Space", "lay"),
+  ("↑↓", "height"),
+  ("+-", "depth"),
+  ("b v", "ballast"),
+  ("Enter", "pull"),
+]
+
+fn key_bar(state: Game) {
+  var keys = building_keys
+  if state.trial is not none { keys = [("r", "restore your design")] }
+  if state.is_standing() and state.level + 1 < state.designs.size {
+    keys.insert(0, ("Enter", "next gorge"))
+  }
+
+  keys.push(("q", "quit"))
   runs = keys.flat_map(((key, help)) => {
-    [Run { text: " {key}", style: Style { color: :cyan, bold: true } }, Run { text: " {help} " }]
+    [Run { text: " {key}", style: key_style }, Run { text: " {help} " }]
   })
 
   ui.styled_text(runs, wraps: false)

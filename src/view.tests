@@ -18,6 +18,16 @@ fn Player.press(edit self, keys: Str) -> Text {
   @screen()
 }
 
+// Returns the text on the screen after this many ticks.
+fn Player.wait(edit self, ticks: Int) -> Text {
+  for _ in 0..ticks { @state.tick() }
+  @screen()
+}
+
+fn has_line(screen: Str) -> Bool { screen.char_list().count(char => char is '⠁'..='⣿') > 40 }
+
+const lay_all = " ".repeat(16)
+
 test "n and p move through the gorges, and stop at each end" {
   var player = Player {}
   expect player.press("p").contains("1/8 Miller's Gap")
@@ -56,4 +66,50 @@ test "each gorge keeps its own design" {
   var player = Player {}
   expect player.press("  n").contains("Stone 42/42")
   expect player.press(" p").contains("Stone 42/48")
+}
+
+test "Enter pulls the scaffolding, and leads on from an arch that stands" {
+  var player = Player {}
+  built = player.press(lay_all)
+  expect built.contains("┃") and not has_line(built)
+  expect player.press("\r\r").contains("Out comes the scaffolding")
+
+  screen = player.wait(60)
+  expect screen.contains("It stands, with 81% of its depth to spare.")
+  expect has_line(screen) and not screen.contains("┃") and screen.contains("(bridged)")
+  expect player.press("\r").contains("2/8 Abbot's Leap")
+}
+
+test "an arch that can't stand shows its best line, and four places where that escapes" {
+  var player = Player {}
+  _ = player.press("n{lay_all}\r")
+  screen = player.wait(each(40, 600))
+
+  // The message has one of each arrow too.
+  expect has_line(screen) and screen.count("▲") == 3 and screen.count("▼") == 3
+  expect player.state.bridged.is_empty() and player.press("\r").contains("2/8")
+}
+
+test "half an arch falls" {
+  var player = Player {}
+  _ = player.press("      \r")
+  screen = player.wait(600)
+  expect screen.contains("gap at X") and screen.count("X") == 7
+}
+
+test "r restores the design at any moment, whatever was pressed during the fall" {
+  var player = Player {}
+  _ = player.press("n{lay_all}bb{left}{up}+")
+  before = copy player.state
+  _ = player.press("\r")
+  _ = player.wait(each(0, 40, 80, 110, 600))
+  screen = player.press("x {left}{up}b-\rr")
+  expect player.state.designs == before.designs and player.state.cursor == before.cursor
+  expect screen.contains("┃") and screen.contains("Space lay")
+}
+
+test "the arrows stay on the restored design, until the player leaves the gorge" {
+  var player = Player {}
+  expect player.press("n{lay_all}\rr").count("▲") == 2
+  expect player.press("np").count("▲") == 0
 }

@@ -12,8 +12,8 @@ const light_stone = rgb(108, 106, 110)
 const dark_stone = rgb(78, 78, 86)
 const gravel = rgb(184, 140, 116)
 const pebble = rgb(116, 78, 66)
+const mist = rgb(128, 168, 216)
 const highlight = rgb(255, 208, 64)
-const pointer = rgb(150, 20, 20)
 
 // `drop` is how far the scaffolding has sunk since it was pulled.
 pub fn paint_scaffold(edit stage: Stage, design: Design, drop: F64) {
@@ -70,6 +70,13 @@ pub fn paint_cursor(edit stage: Stage, design: Design, at: Size) {
     stage.fill(arch.layer(design, at, -1, 0), highlight)
   }
 
-  x = (F64(at) + 0.5) * F64(bay_width)
-  stage.mark(Point { x, y: F64(bay.top()) + 1.0 + stage.cell().y }, '▼', pointer)
+  tip = Point { x: (F64(at) + 0.5) * F64(bay_width), y: F64(bay.top()) + 1.5 }
+  stage.fill([tip, tip + Point { x: 2.0, y: 3.0 }, tip + Point { x: -2.0, y: 3.0 }], highlight)
+}
+
+// Where the arch stood, for the line of thrust to be read against once it has gone.
+pub fn paint_ghost(edit stage: Stage, design: Design) {
+  for at, bay in design.bays {
+    stage.fill(arch.layer(design, at, 0, bay.depth), stone_color(at).blend(mist, 0.7))
+  }
 }
