@@ -82,6 +82,6 @@ pub fn Game.tick(edit self) {
   claim identical(@designs, old @designs) and @level == old @level and @cursor == old @cursor
 
   @ticks += 1
-  if edit @trial is some(current) { current.tick() }
+  if edit @trial is some(current) { current.tick(@designs[@level]) }
   if @is_standing() { @bridged.add(@level) }
 }

@@ -49,3 +49,8 @@ pub fn Linkage.carry(self, bay: Size, point: Point) -> Pose? {
   angle = @angles[link]
   Pose { at: moved + (point - @pivots[anchor].at).turned(angle), angle }
 }
+
+// Where the pivots are now.
+pub fn Linkage.hinge_points(self) -> List<Point> {
+  @pivots.map(pivot => @carry(pivot.joint, pivot.at)?.at else pivot.at)
+}

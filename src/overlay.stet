@@ -49,3 +49,7 @@ pub fn mark_escapes(edit stage: Stage, verdict: Verdict) {
 pub fn mark_gaps(edit stage: Stage, gaps: [Point]) {
   for gap in gaps { stage.badge(gap, 'X', alarm) }
 }
+
+pub fn mark_hinges(edit stage: Stage, hinges: [Point]) {
+  for hinge in hinges { stage.badge(hinge, '●', alarm) }
+}

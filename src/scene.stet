@@ -22,7 +22,7 @@ pub fn draw(edit frame: Frame, state: Game) {
   }
 
   landscape.paint_river(edit stage, state.ticks)
-  if state.trial is some(current) and current.phase is :straining | :fallen {
+  if state.trial is some(current) and current.phase is :straining | :fallen(_) {
     overlay.mark_escapes(edit stage, current.verdict)
   }
 
@@ -42,18 +42,26 @@ fn paint_building(edit stage: Stage, state: Game) {
 }
 
 fn paint_trial(edit stage: Stage, design: Design, current: Trial) {
-  var shown = 1.0
-  if current.phase is :striking {
-    progress = F64(current.age) / F64(striking_ticks)
-    works.paint_scaffold(edit stage, design, 70.0 * progress * progress)
-    shown = 1.5 * progress - 0.5
+  line = current.verdict.line
+  match current.phase {
+    :striking => {
+      progress = F64(current.age) / F64(striking_ticks)
+      works.paint_scaffold(edit stage, design, 50.0 * progress * progress)
+      works.paint_masonry(edit stage, design)
+      overlay.draw_line(edit stage, line, 1.5 * progress - 0.5)
+    }
+    :standing | :straining => {
+      works.paint_masonry(edit stage, design)
+      overlay.draw_line(edit stage, line, 1.0)
+    }
+    :falling(ruin) => {
+      works.paint_wreck(edit stage, ruin)
+      overlay.mark_hinges(edit stage, ruin.hinge_points())
+    }
+    :fallen(ruin) => {
+      works.paint_ghost(edit stage, design)
+      works.paint_wreck(edit stage, ruin)
+      overlay.draw_line(edit stage, line, 1.0)
+    }
   }
-
-  if current.phase is :fallen {
-    works.paint_ghost(edit stage, design)
-  } else {
-    works.paint_masonry(edit stage, design)
-  }
-
-  overlay.draw_line(edit stage, current.verdict.line, shown)
 }

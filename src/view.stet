@@ -87,7 +87,8 @@ fn trial_status(state: Game, current: Trial) -> (Text, Style) {
     :stands(margin) => (victory(state, margin), good_news)
     :gaps(_) =>
       ("No line of thrust can cross the gap at X, so nothing holds the arch up.", bad_news)
-    :hinges(_) if current.phase is :fallen => {
+    :hinges(_) if current.phase is :falling(_) => ("It hinges open…", bad_news)
+    :hinges(_) if current.phase is :fallen(_) => {
       ("The best line escaped. Raise the arch at ▲, and lower it or add weight at ▼.", bad_news)
     }
     :hinges(_) => ("No line of thrust fits! Even the best one escapes, at ▲ and ▼.", bad_news)

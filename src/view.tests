@@ -113,3 +113,10 @@ test "the arrows stay on the restored design, until the player leaves the gorge"
   expect player.press("n{lay_all}\rr").count("▲") == 2
   expect player.press("np").count("▲") == 0
 }
+
+test "four hinges are marked as they open" {
+  var player = Player {}
+  _ = player.press("n{lay_all}\r")
+  screen = player.wait(90)
+  expect screen.contains("It hinges open") and screen.count("●") == 4
+}

@@ -2,9 +2,11 @@
 import ./arch
 import ./design { Design }
 import ./gorge { bay_width }
+import ./landscape { foam }
 import ./picture { Rgb, rgb }
-import ./plane { Point, Quad, mix }
+import ./plane { Point, mix }
 import ./stage { Stage, grain }
+import ./wreck { Wreck }
 
 const timber = rgb(122, 76, 32)
 const planks = rgb(206, 152, 80)
@@ -46,11 +48,11 @@ fn paint_ledger(edit stage: Stage, deck: [Point], y: F64) {
 }
 
 // Neighbors alternate in shade, which is what shows the joints.
-pub fn stone_color(at: Size) -> Rgb {
+fn stone_color(at: Size) -> Rgb {
   dark_stone.blend(light_stone, 0.75 * F64(at % 2) + 0.25 * grain(at, 5))
 }
 
-pub fn paint_ballast(edit stage: Stage, heap: Quad) {
+fn paint_ballast(edit stage: Stage, heap: [Point]) {
   stage.fill_textured(heap, (column, row) => gravel.blend(pebble, 0.6 * grain(column, row)))
 }
 
@@ -78,5 +80,19 @@ pub fn paint_cursor(edit stage: Stage, design: Design, at: Size) {
 pub fn paint_ghost(edit stage: Stage, design: Design) {
   for at, bay in design.bays {
     stage.fill(arch.layer(design, at, 0, bay.depth), stone_color(at).blend(mist, 0.7))
+  }
+}
+
+pub fn paint_wreck(edit stage: Stage, ruin: Wreck) {
+  for piece in ruin.pieces {
+    corners = piece.shape.map(corner => piece.pose.place(corner))
+    match piece.material {
+      :stone => stage.fill(corners, stone_color(piece.bay))
+      :ballast => paint_ballast(edit stage, corners)
+    }
+  }
+
+  for droplet in ruin.spray {
+    stage.fill_oval(droplet.at, Point { x: 0.6 * stage.cell().x, y: 0.5 }, foam)
   }
 }
