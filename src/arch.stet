@@ -13,6 +13,8 @@ const quarters = 4
 // `x` is where the cart's one axle is. It may be on either bank.
 pub data Cart { weight: Size, x: Int }
 
+pub fn Cart.is_on_arch(self, design: Design) -> Bool { 0 < @x < design.gorge.span() }
+
 // Where the line of thrust meets a joint. `offset` is 0 at the joint's middle, 1 at its upper edge
 // and -1 at its lower one.
 pub data Crossing { at: Point, offset: F64, escapes: Bool }

@@ -5,8 +5,10 @@ import ./design { Design }
 import ./game { Game }
 import ./landscape
 import ./overlay
+import ./road
 import ./stage { Stage }
 import ./trial { Trial, striking_ticks }
+import ./wagon
 import ./works
 
 pub fn draw(edit frame: Frame, state: Game) {
@@ -33,6 +35,7 @@ fn paint_building(edit stage: Stage, state: Game) {
   design = state.design()
   works.paint_scaffold(edit stage, design, 0.0)
   works.paint_masonry(edit stage, design)
+  if design.gorge.cart is not none { wagon.paint(edit stage, road.pose_at(design, -road.run_up)) }
   works.paint_cursor(edit stage, design, state.cursor)
   if state.last_verdict is some(verdict) and verdict.outcome is :hinges(_) {
     overlay.mark_escapes(edit stage, verdict)
@@ -42,6 +45,12 @@ fn paint_building(edit stage: Stage, state: Game) {
 }
 
 fn paint_trial(edit stage: Stage, design: Design, current: Trial) {
+  // Once the arch falls, a cart that was on it is part of the wreck.
+  is_wrecked = current.phase is :falling(_) | :fallen(_) and current.is_cart_on_arch(design)
+  if current.cart is some(cart) and not is_wrecked {
+    wagon.paint(edit stage, road.pose_at(design, cart.x))
+  }
+
   line = current.verdict.line
   match current.phase {
     :striking => {
@@ -50,7 +59,7 @@ fn paint_trial(edit stage: Stage, design: Design, current: Trial) {
       works.paint_masonry(edit stage, design)
       overlay.draw_line(edit stage, line, 1.5 * progress - 0.5)
     }
-    :standing | :straining => {
+    :crossing | :standing | :straining => {
       works.paint_masonry(edit stage, design)
       overlay.draw_line(edit stage, line, 1.0)
     }

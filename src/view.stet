@@ -66,6 +66,7 @@ fn title_bar(state: Game) {
   ui.row(() => {
     done = if state.bridged.has(state.level) { " (bridged)" } else { "" }
     ui.label(" {state.level + 1}/{state.designs.size} {site.name}{done}", heading, width: :fill)
+    if site.cart is some(weight) { ui.label("  Cart {weight}") }
     ui.label("  Stone {design.stone_left()}/{site.stone}")
     ui.label("  Ballast {design.ballast_left()}/{site.ballast} ")
   })
@@ -84,21 +85,28 @@ fn status(state: Game) -> (Text, Style) {
 fn trial_status(state: Game, current: Trial) -> (Text, Style) {
   if current.phase is :striking { return ("Out comes the scaffolding…", usual) }
   match current.verdict.outcome {
-    :stands(margin) => (victory(state, margin), good_news)
+    :stands(_) if current.phase is :crossing => ("It stands. Here comes the cart…", usual)
+    :stands(_) => (victory(state, current), good_news)
     :gaps(_) =>
       ("No line of thrust can cross the gap at X, so nothing holds the arch up.", bad_news)
     :hinges(_) if current.phase is :falling(_) => ("It hinges open…", bad_news)
+    :hinges(_) if current.phase is :fallen(_) and current.is_cart_on_arch(state.design()) => {
+      ("The cart pushed the line out. Try more weight, more depth or a flatter arch.", bad_news)
+    }
     :hinges(_) if current.phase is :fallen(_) => {
       ("The best line escaped. Raise the arch at ▲, and lower it or add weight at ▼.", bad_news)
+    }
+    :hinges(_) if current.is_cart_on_arch(state.design()) => {
+      ("The cart is too much for it! Even the best line escapes, at ▲ and ▼.", bad_news)
     }
     :hinges(_) => ("No line of thrust fits! Even the best one escapes, at ▲ and ▼.", bad_news)
   }
 }
 
-fn victory(state: Game, margin: F64) -> Text {
-  spare = "with {(100.0 * margin).floor()}% of its depth to spare."
-  is_all_done = state.bridged.size == state.designs.size
-  "It stands, {spare}{if is_all_done { " Every gorge is bridged!" } else { "" }}"
+fn victory(state: Game, current: Trial) -> Text {
+  feat = if current.cart is none { "It stands" } else { "The cart is across" }
+  finale = if state.bridged.size == state.designs.size { " All gorges bridged!" } else { "" }
+  "{feat}, with {(100.0 * current.least_margin).floor()}% of the depth to spare.{finale}"
 }
 
 const building_keys: List<(Text, Text)> = [

@@ -1,5 +1,6 @@
 // A Session runs the view with no terminal.
-import ./design { Bay }
+import ./design { Bay, Change }
+import ./solutions
 
 const up = "\x1b[A"
 const down = "\x1b[B"
@@ -75,7 +76,7 @@ test "Enter pulls the scaffolding, and leads on from an arch that stands" {
   expect player.press("\r\r").contains("Out comes the scaffolding")
 
   screen = player.wait(60)
-  expect screen.contains("It stands, with 81% of its depth to spare.")
+  expect screen.contains("It stands, with 81% of the depth to spare.")
   expect has_line(screen) and not screen.contains("┃") and screen.contains("(bridged)")
   expect player.press("\r").contains("2/8 Abbot's Leap")
 }
@@ -119,4 +120,39 @@ test "four hinges are marked as they open" {
   _ = player.press("n{lay_all}\r")
   screen = player.wait(90)
   expect screen.contains("It hinges open") and screen.count("●") == 4
+}
+
+table key_for(change: Change) -> Str {
+  :lay            => " "
+  :lift_off       => "x"
+  :raise          => up
+  :lower          => down
+  :thicken        => "+"
+  :thin           => "-"
+  :add_ballast    => "b"
+  :remove_ballast => "v"
+}
+
+test "the whole game can be won from the keyboard" {
+  var player = Player {}
+  for level in 0..8 {
+    var keys = lay_all, cursor = player.state.design().bays.size - 1
+    for (at, change) in solutions.changes(level) {
+      keys += left.repeat(max(cursor - at, 0)) + right.repeat(max(at - cursor, 0)) + key_for(change)
+      cursor = at
+    }
+
+    _ = player.press("{keys}\r")
+    screen = player.wait(200)
+    expect screen.contains("to spare") and screen.contains("All gorges bridged") == (level == 7)
+    _ = player.press("\r")
+  }
+}
+
+test "a gorge with a cart isn't bridged until the cart is across" {
+  var player = Player {}
+  expect player.press("nnnn{lay_all}\r").contains("Cart 24")
+  expect player.wait(36).contains("Here comes the cart")
+  expect player.wait(600).contains("The cart pushed the line out")
+    and player.state.bridged.is_empty()
 }

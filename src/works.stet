@@ -6,6 +6,7 @@ import ./landscape { foam }
 import ./picture { Rgb, rgb }
 import ./plane { Point, mix }
 import ./stage { Stage, grain }
+import ./wagon
 import ./wreck { Wreck }
 
 const timber = rgb(122, 76, 32)
@@ -89,6 +90,7 @@ pub fn paint_wreck(edit stage: Stage, ruin: Wreck) {
     match piece.material {
       :stone => stage.fill(corners, stone_color(piece.bay))
       :ballast => paint_ballast(edit stage, corners)
+      :cart => wagon.paint(edit stage, piece.pose)
     }
   }
 

@@ -1,23 +1,24 @@
 // The fall. The arch hinges open, comes apart, and tumbles into the river. This is all for show,
 // since the verdict has been given. Speeds are in units per tick.
 import random
-import ./arch { Outcome }
+import ./arch { Cart, Outcome }
 import ./design { Design }
 import ./gorge { bay_width, water_level }
 import ./linkage { Linkage }
 import ./plane { Point, Pose, Quad }
+import ./road
 
 const hinging_ticks = 48
 const gravity = 0.03
 const water = F64(water_level)
 
-pub type Material = stone | ballast
+pub type Material = stone | ballast | cart
 
 pub data Piece {
   material: Material,
   bay: Size,
-  shape: Quad,  // about its middle
-  home: Point,  // where its middle was built
+  shape: List<Point>,  // about its middle. The cart is painted as it always is, and has none
+  home: Pose,          // where it was before the fall
   pose: Pose,
   velocity: Point = Point { x: 0.0, y: 0.0 },
   spin: F64 = 0.0,
@@ -37,12 +38,11 @@ pub type Wreck {
 }
 
 fn piece(material: Material, bay: Size, corners: Quad) -> Piece {
-  home = (corners[0] + corners[2]) / 2.0
-  shape = [corners[0] - home, corners[1] - home, corners[2] - home, corners[3] - home]
-  Piece { material, bay, shape, home, pose: Pose { at: home } }
+  home = Pose { at: (corners[0] + corners[2]) / 2.0 }
+  Piece { material, bay, shape: corners.map(corner => corner - home.at), home, pose: home }
 }
 
-pub fn Wreck.new(design: Design, outcome: Outcome) -> Wreck {
+pub fn Wreck.new(design: Design, outcome: Outcome, cart: Cart? = none) -> Wreck {
   var pieces = List<Piece>()
   for at, bay in design.bays {
     for level in bay.depth..bay.depth + bay.ballast {
@@ -54,7 +54,12 @@ pub fn Wreck.new(design: Design, outcome: Outcome) -> Wreck {
     }
   }
 
-  for edit loose in pieces { loose.lets_go_at = release_tick(outcome, loose.home.x) }
+  if cart is some(load) and load.is_on_arch(design) {
+    home = road.pose_at(design, load.x)
+    pieces.push(Piece { material: :cart, bay: load.x / bay_width, shape: [], home, pose: home })
+  }
+
+  for edit loose in pieces { loose.lets_go_at = release_tick(outcome, loose.home.at.x) }
   linkage = if outcome is :hinges(pivots) { some(Linkage.new(pivots)) } else { none }
   Wreck { pieces, linkage, span: F64(design.gorge.span()) }
 }
@@ -106,7 +111,8 @@ pub fn Wreck.tick(edit self) {
 }
 
 fn Piece.follow(edit self, links: Linkage) {
-  pose = links.carry(@bay, @home) else return
+  carried = links.carry(@bay, @home.at) else return
+  pose = Pose { at: carried.at, angle: @home.angle + carried.angle }
   (@velocity, @spin) = (pose.at - @pose.at, pose.angle - @pose.angle)
   @pose = pose
 }

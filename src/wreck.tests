@@ -30,5 +30,5 @@ test "the blocks hold together while the hinges open" {
 
   angles = wreck.pieces.map(part => part.pose.angle).chunks_by(angle => angle.bits())
   expect angles.count(run => run[0] != 0.0) == 3
-  expect wreck.pieces.any(part => (part.pose.at - part.home).length() > 3.0)
+  expect wreck.pieces.any(part => (part.pose.at - part.home.at).length() > 3.0)
 }
