@@ -12,7 +12,6 @@ pub type Game {
   pub readonly trial: Trial? = none,           // none while the scaffolding is up
   pub readonly last_verdict: Verdict? = none,  // in this gorge, to guide the next try
   pub readonly bridged: Set<Size> = Set(),     // levels
-  pub readonly ticks: Size = 0,
 }
 
 pub type Action =
@@ -51,6 +50,11 @@ pub fn Game.act(edit self, action: Action) {
   }
 }
 
+// Whether a tick would change anything that can be seen.
+pub fn Game.is_moving(self) -> Bool {
+  @trial is some(current) and current.phase is not :standing | :fallen(_)
+}
+
 pub fn Game.is_standing(self) -> Bool { @trial is some(current) and current.phase is :standing }
 
 fn Game.move_right(edit self) {
@@ -81,7 +85,6 @@ pub fn Game.tick(edit self) {
   // However the arch falls, the design is left alone.
   claim identical(@designs, old @designs) and @level == old @level and @cursor == old @cursor
 
-  @ticks += 1
   if edit @trial is some(current) { current.tick(@designs[@level]) }
   if @is_standing() { @bridged.add(@level) }
 }

@@ -11,16 +11,17 @@ const cloud = rgb(240, 246, 250)
 const far_ridge = rgb(172, 196, 212)
 const near_ridge = rgb(150, 182, 178)
 const light_rock = rgb(158, 112, 76)
-const dark_rock = rgb(92, 62, 48)
-const grass = rgb(84, 142, 60)
-const pine = rgb(38, 98, 62)
+const dark_rock = rgb(92, 62, 48, '#')
+const grass = rgb(84, 142, 60, '"')
+const pine = rgb(38, 98, 62, '^')
 const shallows = rgb(52, 124, 176)
-const depths = rgb(22, 66, 122)
-const hull = rgb(88, 54, 40)
-const sailcloth = rgb(252, 246, 226)
+const depths = rgb(22, 66, 122, '≈')
+const hull = rgb(88, 54, 40, '|')
+const sailcloth = rgb(252, 246, 226, '·')
 const pennant = rgb(204, 52, 48)
-pub const foam = rgb(226, 242, 252)
+pub const foam = rgb(226, 242, 252, '*')
 
+pub const ripple_period = 250ms
 const water = F64(water_level)
 
 pub fn paint_distance(edit stage: Stage, site: Gorge) {
@@ -111,8 +112,8 @@ fn trapezoid(middle: F64, low: F64, high: F64, low_half: F64, high_half: F64) ->
 }
 
 // This goes in front of everything else, so that what falls sinks out of sight.
-pub fn paint_river(edit stage: Stage, ticks: Int) {
-  beat = ticks / 8
+pub fn paint_river(edit stage: Stage, time: Duration) {
+  beat = time.ms() / ripple_period.ms()
   for column in 0..stage.columns() {
     x = stage.x_of(column)
     surface = water + 0.25 * (x * 0.6 + F64(beat) * 0.7).sin()

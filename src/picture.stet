@@ -8,15 +8,17 @@ import ./plane { Point, mix }
 
 pub const samples_per_row = 8
 
-pub data Rgb { red: u8, green: u8, blue: u8 }
+// `ink` stands in for the color on a terminal that has none.
+pub data Rgb { red: u8, green: u8, blue: u8, ink: Char = ' ' }
 
-pub fn rgb(red: u8, green: u8, blue: u8) -> Rgb { Rgb { red, green, blue } }
+pub fn rgb(red: u8, green: u8, blue: u8, ink: Char = ' ') -> Rgb { Rgb { red, green, blue, ink } }
 
 pub fn Rgb.blend(self, other: Rgb, part: F64) -> Rgb {
   Rgb {
     red: blend_channel(@red, other.red, part),
     green: blend_channel(@green, other.green, part),
     blue: blend_channel(@blue, other.blue, part),
+    ink: @ink,
   }
 }
 
@@ -127,6 +129,19 @@ pub fn Picture.show(self, edit frame: Frame) {
     var style = Style { background: average(cell.samples[split..]).color() }
     if split > 0 { style.color = average(cell.samples[..split]).color() }
     frame.put(column, row, lower_blocks[split], style)
+  }
+}
+
+// A mark is reversed where it covers ink, so that a line can be seen to be inside a shape.
+pub fn Picture.show_without_color(self, edit frame: Frame) {
+  for at, cell in @cells {
+    (column, row) = (at % @columns, @rows - 1 - at / @columns)
+    ink = cell.samples[samples_per_row / 2].ink
+    if cell.mark is some(mark) {
+      frame.put(column, row, "{mark.char}", Style { reverse: ink is '▒' | '▓' })
+    } else {
+      frame.put(column, row, "{ink}", Style {})
+    }
   }
 }
 

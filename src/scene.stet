@@ -11,7 +11,7 @@ import ./trial { Trial, striking_ticks }
 import ./wagon
 import ./works
 
-pub fn draw(edit frame: Frame, state: Game) {
+pub fn draw(edit frame: Frame, state: Game, time: Duration, has_color: Bool) {
   site = state.design().gorge
   var stage = Stage.new(frame.columns, frame.rows, site.scaffold.size)
   landscape.paint_distance(edit stage, site)
@@ -23,12 +23,12 @@ pub fn draw(edit frame: Frame, state: Game) {
     paint_building(edit stage, state)
   }
 
-  landscape.paint_river(edit stage, state.ticks)
+  landscape.paint_river(edit stage, time)
   if state.trial is some(current) and current.phase is :straining | :fallen(_) {
     overlay.mark_escapes(edit stage, current.verdict)
   }
 
-  stage.show(edit frame)
+  stage.show(edit frame, has_color)
 }
 
 fn paint_building(edit stage: Stage, state: Game) {

@@ -101,7 +101,9 @@ pub fn Stage.dots_between(self, from: Point, to: Point) -> Int {
   max(2.0 * across, 4.0 * up).ceil().to_int_clamped(1, Int.max_value())
 }
 
-pub fn Stage.show(self, edit frame: Frame) { @picture.show(edit frame) }
+pub fn Stage.show(self, edit frame: Frame, has_color: Bool) {
+  if has_color { @picture.show(edit frame) } else { @picture.show_without_color(edit frame) }
+}
 
 // A number from 0 up to 1 that looks random, but is always the same for one place.
 pub fn grain(a: Int, b: Int) -> F64 {

@@ -3,11 +3,12 @@ import extra/term_ui as ui
 import extra/tui { Run, Style }
 import ./arch
 import ./game { Action, Game }
+import ./landscape { ripple_period }
 import ./scene
 import ./stage
 import ./trial { Trial }
 
-pub const tick = 33ms
+const tick = 33ms
 
 const usual = Style {}
 const heading = Style { bold: true }
@@ -35,8 +36,8 @@ table action_for(key: tui.Key) -> Action? {
 }
 
 // This runs again after every key or timer, so change the state only inside a handler.
-pub fn show(edit state: Game) {
-  if ui.every("tick", tick) { state.tick() }
+pub fn show(edit state: Game, has_color: Bool = true) {
+  if ui.every("tick", if state.is_moving() { tick } else { ripple_period }) { state.tick() }
   if ui.is_pressed(:char('q')) { ui.quit() }
   ui.intercept_keys(event => {
     :key(key, :plain) = event else return false
@@ -46,10 +47,11 @@ pub fn show(edit state: Game) {
   })
 
   title_bar(state)
+  time = ui.elapsed()
   ui.canvas((edit frame) => {
     if frame.columns >= stage.min_columns(state.design().bays.size)
         and frame.rows >= stage.min_rows {
-      scene.draw(edit frame, state)
+      scene.draw(edit frame, state, time, has_color)
     } else {
       frame.put(1, 0, "Enlarge the window to see the gorge.", usual)
     }

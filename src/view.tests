@@ -7,10 +7,16 @@ const down = "\x1b[B"
 const right = "\x1b[C"
 const left = "\x1b[D"
 
-type Player { state: Game = Game.new(), session: ui.Session = ui.Session.new((80, 24)) }
+type Player {
+  state: Game = Game.new(),
+  session: ui.Session = ui.Session.new((80, 24)),
+  has_color: Bool = true,
+}
 
 fn Player.screen(edit self) -> Text {
-  @session.render((edit provider) => with ui.View = edit provider { show(edit @state) }).text()
+  @session
+    .render((edit provider) => with ui.View = edit provider { show(edit @state, @has_color) })
+    .text()
 }
 
 // Returns the text on the screen after these keys.
@@ -155,4 +161,22 @@ test "a gorge with a cart isn't bridged until the cart is across" {
   expect player.wait(36).contains("Here comes the cart")
   expect player.wait(600).contains("The cart pushed the line out")
     and player.state.bridged.is_empty()
+}
+
+test "without color, the blocks, the ballast and the selection are told apart by their shapes" {
+  var player = Player { has_color: false }
+  screen = player.press("     {left}{left}bbb{right}")
+  expect screen.contains(each("▒", "▓", "█", ":::", "===", "###")) and not screen.contains("▄")
+}
+
+test "the timer runs the trial, and slows down when nothing is moving" {
+  var player = Player {}
+  _ = player.press("{lay_all}\r")
+  for _ in 0..40 {
+    player.session.advance(tick)
+    _ = player.screen()
+  }
+
+  expect player.state.is_standing()
+  expect player.session.next_timeout() is some(wait) and wait > tick
 }

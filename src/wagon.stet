@@ -3,10 +3,10 @@ import ./picture { Rgb, rgb }
 import ./plane { Point, Pose }
 import ./stage { Stage }
 
-const iron = rgb(44, 32, 28)
+const iron = rgb(44, 32, 28, 'O')
 const spokes = rgb(226, 176, 96)
-const paintwork = rgb(190, 44, 40)
-const sacks = rgb(240, 206, 110)
+const paintwork = rgb(190, 44, 40, '█')
+const sacks = rgb(240, 206, 110, '@')
 
 const wheel_radius = 1.5
 

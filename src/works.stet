@@ -10,13 +10,14 @@ import ./wagon
 import ./wreck { Wreck }
 
 const timber = rgb(122, 76, 32)
-const planks = rgb(206, 152, 80)
-const light_stone = rgb(108, 106, 110)
-const dark_stone = rgb(78, 78, 86)
-const gravel = rgb(184, 140, 116)
+const planks = rgb(206, 152, 80, '=')
+const light_stone = rgb(108, 106, 110, '▒')
+const dark_stone = rgb(78, 78, 86, '▓')
+const gravel = rgb(184, 140, 116, ':')
 const pebble = rgb(116, 78, 66)
-const mist = rgb(128, 168, 216)
-const highlight = rgb(255, 208, 64)
+const mist = rgb(128, 168, 216, '░')
+const highlight = rgb(255, 208, 64, '█')
+const pointer = rgb(240, 120, 16, 'v')
 
 // `drop` is how far the scaffolding has sunk since it was pulled.
 pub fn paint_scaffold(edit stage: Stage, design: Design, drop: F64) {
@@ -50,7 +51,8 @@ fn paint_ledger(edit stage: Stage, deck: [Point], y: F64) {
 
 // Neighbors alternate in shade, which is what shows the joints.
 fn stone_color(at: Size) -> Rgb {
-  dark_stone.blend(light_stone, 0.75 * F64(at % 2) + 0.25 * grain(at, 5))
+  (own, other) = if at % 2 == 0 { (dark_stone, light_stone) } else { (light_stone, dark_stone) }
+  own.blend(other, 0.25 * grain(at, 5))
 }
 
 fn paint_ballast(edit stage: Stage, heap: [Point]) {
@@ -68,19 +70,19 @@ pub fn paint_masonry(edit stage: Stage, design: Design) {
 pub fn paint_cursor(edit stage: Stage, design: Design, at: Size) {
   bay = design.bays[at]
   if bay.is_laid() {
-    stage.fill(arch.layer(design, at, 0, bay.depth), stone_color(at).blend(highlight, 0.9))
+    stage.fill(arch.layer(design, at, 0, bay.depth), highlight.blend(stone_color(at), 0.1))
   } else {
     stage.fill(arch.layer(design, at, -1, 0), highlight)
   }
 
   tip = Point { x: (F64(at) + 0.5) * F64(bay_width), y: F64(bay.top()) + 1.5 }
-  stage.fill([tip, tip + Point { x: 2.0, y: 3.0 }, tip + Point { x: -2.0, y: 3.0 }], highlight)
+  stage.fill([tip, tip + Point { x: 2.0, y: 3.0 }, tip + Point { x: -2.0, y: 3.0 }], pointer)
 }
 
 // Where the arch stood, for the line of thrust to be read against once it has gone.
 pub fn paint_ghost(edit stage: Stage, design: Design) {
   for at, bay in design.bays {
-    stage.fill(arch.layer(design, at, 0, bay.depth), stone_color(at).blend(mist, 0.7))
+    stage.fill(arch.layer(design, at, 0, bay.depth), mist.blend(stone_color(at), 0.3))
   }
 }
 
