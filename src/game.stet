@@ -11,7 +11,8 @@ pub type Game {
   pub readonly refusal: Refusal? = none,       // why the last action did nothing
   pub readonly trial: Trial? = none,           // none while the scaffolding is up
   pub readonly last_verdict: Verdict? = none,  // in this gorge, to guide the next try
-  pub readonly bridged: Set<Size> = Set(),     // levels
+  pub is_help_open: Bool = false,
+  pub readonly bridged: Set<Size> = Set(),  // levels
 }
 
 pub type Action =

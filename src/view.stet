@@ -3,6 +3,7 @@ import extra/term_ui as ui
 import extra/tui { Run, Style }
 import ./arch
 import ./game { Action, Game }
+import ./help { key_style }
 import ./landscape { ripple_period }
 import ./scene
 import ./stage
@@ -15,7 +16,6 @@ const heading = Style { bold: true }
 const warning = Style { color: :yellow, bold: true }
 const good_news = Style { color: :green, bold: true }
 const bad_news = Style { color: :red, bold: true }
-const key_style = Style { color: :cyan, bold: true }
 
 table action_for(key: tui.Key) -> Action? {
   :left or :char('a' | 'h')           => :left
@@ -39,7 +39,9 @@ table action_for(key: tui.Key) -> Action? {
 pub fn show(edit state: Game, has_color: Bool = true) {
   if ui.every("tick", if state.is_moving() { tick } else { ripple_period }) { state.tick() }
   if ui.is_pressed(:char('q')) { ui.quit() }
+  if ui.is_pressed(:char('?')) { state.is_help_open = true }
   ui.intercept_keys(event => {
+    if state.is_help_open { return false }
     :key(key, :plain) = event else return false
     action = action_for(key) else return false
     state.act(action)
@@ -60,6 +62,7 @@ pub fn show(edit state: Game, has_color: Bool = true) {
   (message, style) = status(state)
   ui.label(" {message}", style)
   key_bar(state)
+  if state.is_help_open and help.show() { state.is_help_open = false }
 }
 
 fn title_bar(state: Game) {
@@ -116,7 +119,7 @@ const building_keys: List<(Text, Text)> = [
   ("Space", "lay"),
   ("↑↓", "height"),
   ("+-", "depth"),
-  ("b v", "ballast"),
+  ("bv", "ballast"),
   ("Enter", "pull"),
 ]
 
@@ -127,10 +130,13 @@ fn key_bar(state: Game) {
     keys.insert(0, ("Enter", "next gorge"))
   }
 
+  keys.push(("?", "help"))
   keys.push(("q", "quit"))
-  runs = keys.flat_map(((key, help)) => {
-    [Run { text: " {key}", style: key_style }, Run { text: " {help} " }]
+  var runs = keys.flat_map(((key, purpose)) => {
+    [Run { text: " {key}", style: key_style }, Run { text: " {purpose} " }]
   })
 
+  // Without its last space, the bar just fits in 80 columns.
+  _ = runs[runs.size - 1].text.pop()
   ui.styled_text(runs, wraps: false)
 }

@@ -180,3 +180,12 @@ test "the timer runs the trial, and slows down when nothing is moving" {
   expect player.state.is_standing()
   expect player.session.next_timeout() is some(wait) and wait > tick
 }
+
+test "? lists the keys, and nothing is built behind it" {
+  var player = Player {}
+  expect player.screen().contains("? help  q quit")
+  page = player.press("?{up}")
+  expect page.contains("restore the design") and page.contains("Esc goes back")
+  expect not player.press(each("\x1b", "\r", "?", " ")).contains("Esc goes back")
+  expect player.state.designs == Game.new().designs and player.state.trial is none
+}

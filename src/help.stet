@@ -1,0 +1,49 @@
+// The page of keys and hints.
+import extra/term_ui as ui
+import extra/tui { Style }
+
+pub const key_style = Style { color: :cyan, bold: true }
+
+const keys: List<(Text, Text)> = [
+  ("← →", "choose a bay (or a d, or h l)"),
+  ("Space", "lay a block, and move on"),
+  ("↑ ↓", "raise or lower it (or w s, or k j)"),
+  ("+ -", "thicken or thin it"),
+  ("b v", "pile ballast on it, or take some off"),
+  ("x", "lift it off"),
+  ("Enter", "pull the scaffolding"),
+  ("r", "restore the design"),
+  ("n p", "go to the next or previous gorge"),
+  ("q", "quit"),
+]
+
+const lesson =
+  "The arch's weight travels to the banks along a line of thrust, which bends most where the "
+    + "weight is greatest. If any such line fits inside the stone, the arch stands. The best one is "
+    + "drawn green near the middle, yellow near an edge and red outside. Ballast adds weight, but "
+    + "the line can't pass through it."
+
+// Returns true when the player closes it.
+pub fn show() -> Bool {
+  var is_closed = false
+  ui.dialog("help", "Arch Over the Gorge", width: :fixed(72), gap: 1, () => {
+    ui.text(lesson)
+    ui.column(
+      () => for (key, purpose) in keys {
+        ui.row(() => {
+          ui.label(key, key_style, width: :fixed(8))
+          ui.label(purpose)
+        })
+      }
+    )
+    ui.label("Esc goes back to the gorge.", Style { dim: true })
+
+    for key in [tui.Key.escape, :enter, :char('?'), :char(' ')] {
+      if ui.is_pressed(key) { is_closed = true }
+    }
+
+    if ui.is_pressed(:char('q')) { ui.quit() }
+  })
+
+  is_closed
+}
