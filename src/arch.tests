@@ -144,3 +144,15 @@ test "the verdict agrees with a second method, as each bridge is spoiled a step 
     expect verdict.stands() == verdict.line.all(crossing => not crossing.escapes)
   }
 }
+
+test "the verdict agrees with a second method on thick, jagged and sagging arches" (seed: u32) {
+  var rng = random.new(seed)
+  var design = laid_on(List.filled_by(4 + rng.below(5), _ => 8 + rng.below(9)), 10 + rng.below(20))
+  for _ in 0..rng.below(120) {
+    change = if rng.chance(0.6) { Change.thicken } else { :add_ballast }
+    design.apply(rng.below(design.bays.size), change) catch _ {}
+  }
+
+  cart = Cart { weight: Size(rng.below(200)), x: rng.below(design.gorge.span() + 1) }
+  expect judge(design, cart).stands() == model_stands(design, cart)
+}

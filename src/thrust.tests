@@ -62,3 +62,10 @@ test "the line escapes at every hinge of an arch that falls, and nowhere in one 
     expect analysis.hinges.all(hinge => sides[hinge.joint] == hinge.turn.sign())
   }
 }
+
+test "the run-time checks reject a wrong line and hinges that can't move" {
+  joints = row([0, 20, 25, 10], 1, [1; 3])
+  Analysis { line, hinges, stray } = analyze(joints)
+  expect not stays_within(joints, Line { ..line, start: line.start + each(-1, 1) }, stray)
+  expect not is_mechanism(joints, hinges[1..])
+}

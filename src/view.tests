@@ -1,4 +1,5 @@
 // A Session runs the view with no terminal.
+import random
 import ./design { Bay, Change }
 import ./solutions
 
@@ -188,4 +189,25 @@ test "? lists the keys, and nothing is built behind it" {
   expect page.contains("restore the design") and page.contains("Esc goes back")
   expect not player.press(each("\x1b", "\r", "?", " ")).contains("Esc goes back")
   expect player.state.designs == Game.new().designs and player.state.trial is none
+}
+
+test "any play can be drawn, and only building changes a design" (seed: u32) {
+  set_time_limit(120s)
+  var rng = random.new(seed), player = Player {}
+  player.session.resize((40 + rng.below(20), 13 + rng.below(6)))
+  _ = player.press("n".repeat(rng.below(8)) + lay_all)
+  for _ in 0..3 {
+    var keys = ""
+    for _ in 0..rng.below(16) {
+      key = [left, left, right, up, down, "+", "+", "-", "b", "v", "x ", "x"][rng.below(12)]
+      keys += key.repeat(1 + rng.below(if key == left or key == right { 4 } else { 12 }))
+    }
+
+    _ = player.press(keys)
+    built = copy player.state.designs
+    _ = player.press("\r")
+    for _ in 0..3 { _ = player.wait(rng.below(80)) }
+    _ = player.press("{keys}r")
+    expect player.state.designs == built
+  }
 }

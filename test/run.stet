@@ -1,6 +1,6 @@
 // Types into the built program, PROGRAM, on a terminal of its own, and checks what it draws.
 //
-// Keep this to starting, a key or two and quitting. Test whole screens with a ui.Session.
+// It bridges the first gorge, lets the second fall, and restores it. The rest is in view.tests.
 import exec
 import net
 import settings
@@ -30,8 +30,12 @@ fn main() {
   terminal = Exec.stream(child, :input) else panic("it has no terminal")
   var screen = tui.Pane.new(80, 24, 0)
   wait_for(terminal, edit screen, "Miller's Gap")
-  terminal.add("n".bytes)
-  wait_for(terminal, edit screen, "Abbot's Leap")
+  terminal.add("{" ".repeat(12)}\r".bytes)
+  wait_for(terminal, edit screen, "It stands")
+  terminal.add("\r{" ".repeat(13)}\r".bytes)
+  wait_for(terminal, edit screen, "It hinges open")
+  terminal.add("r".bytes)
+  wait_for(terminal, edit screen, "The monks like")
   terminal.add("q".bytes)
 
   // Read to the end, since it can't end while the terminal's buffer is full.
