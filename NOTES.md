@@ -13,3 +13,18 @@
 4. Every gorge can be bridged with the stone provided.
 5. After a collapse, one key gives me my design back exactly as it was.
 6. The cart gets across only if the arch holds it at every point on the way.
+
+## Other rules that a player would notice
+- A block has upright sides, and slopes toward its neighbors. The line has to pass through the part
+  of each joint that both stones share. A line that just touches an edge fits.
+- A cliff takes thrust anywhere below its top, and none above it.
+- The best line is the one that strays least from the middle of the joints, as a share of each
+  joint's depth. "To spare" is the share that it never needs, with the cart at its worst place.
+- The scaffolding can be pulled at any time. A missing block, or stones that meet only at a corner
+  or not at all, is a gap, and brings everything down. With a block missing, no line is drawn.
+- A measure of ballast weighs the same as one of stone, but carries no thrust. It has its own supply.
+- The cart's weight is in the same measures, and bears on one axle. It can climb any slope.
+- A block is laid 3 deep, or 2 where stone is short, and can't be thinner than 2.
+- The middle of a block can't go below a ship's mast or near the water, and neither a block nor its
+  ballast can go above the crane's reach.
+- Each gorge keeps its design, and stays marked as bridged, until the program ends.

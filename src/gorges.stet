@@ -1,4 +1,4 @@
-// The run of gorges. gorges.tests bridges each of them, so change the two together.
+// The run of gorges. solutions.tests has a bridge for each, so change the two together.
 import ./gorge { Gorge, Ship }
 
 pub const all: List<Gorge> = [
