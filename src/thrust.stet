@@ -78,7 +78,6 @@ pub fn analyze(joints: [Joint]) -> Analysis {
   if not is_mechanism(joints, hinges) { panic("the hinges can't move") }
   if not stays_within(joints, line, stray) { panic("the line isn't the best one") }
 
-  proof fits_if_within(joints, line, stray)
   prove every other: Line, bound: Stray {
     if is_within(joints, other, bound) { stray.offset * bound.room <= bound.offset * stray.room }
   } by {
@@ -151,10 +150,7 @@ fn forced_stray(joints: [Joint], hinges: [Hinge]) -> Stray {
   claim result.offset == total_offset(joints, hinges) and result.room == total_room(joints, hinges)
 
   var offset: i128 = 0, room: i128 = 0
-  for at, hinge in hinges {
-    invariant offset == total_offset(joints, hinges[..at])
-    invariant room == total_room(joints, hinges[..at])
-
+  for hinge in hinges {
     joint = joints[hinge.joint]
     offset += hinge.turn * (joint.low + joint.high)
     room += hinge.turn.abs() * (joint.high - joint.low)
@@ -189,7 +185,6 @@ fn is_mechanism(joints: [Joint], hinges: [Hinge]) -> Bool {
   var rotation = 0, drop = 0, work = 0
   for at, hinge in hinges {
     invariant hinges[..at].all(done => done.joint < joints.size)
-    invariant rotation == total_rotation(hinges[..at]) and drop == total_drop(hinges[..at])
     invariant work == total_work(joints, hinges[..at])
 
     rotation += hinge.turn

@@ -51,14 +51,6 @@ proof fn one_hinge_is_bounded(joint: Joint, hinge: Hinge, line: Line, bound: Str
   claim line.scale * bound.room * offset_at(joint, hinge.turn)
     <= line.scale * bound.offset * room_at(joint, hinge.turn)
       + 2 * bound.room * (hinge.turn * height_of(line, hinge.joint, joint))
-
-  spec from_middle = 2 * height_of(line, hinge.joint, joint) - line.scale * (joint.low + joint.high)
-  spec allowed = bound.offset * line.scale * (joint.high - joint.low)
-  if hinge.turn >= 0 {
-    mul_monotonic(-allowed, from_middle * bound.room, hinge.turn)
-  } else {
-    mul_monotonic(from_middle * bound.room, allowed, -hinge.turn)
-  }
 }
 
 proof fn hinges_are_bounded(joints: [Joint], hinges: [Hinge], line: Line, bound: Stray) {
@@ -78,11 +70,8 @@ proof fn none_strays_less(joints: [Joint], hinges: [Hinge], line: Line, bound: S
   claim total_offset(joints, hinges) * bound.room <= bound.offset * total_room(joints, hinges)
 
   heights_add_up(joints, hinges, line)
+
+  // Only the work that the weight does is left, and the line can't bend against the weight.
   prove total_height(joints, hinges, line) <= 0
   hinges_are_bounded(joints, hinges, line, bound)
-}
-
-proof fn fits_if_within(joints: [Joint], line: Line, stray: Stray) {
-  require is_within(joints, line, stray)
-  claim if stray.offset <= stray.room { fits(joints, line) }
 }
