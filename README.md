@@ -27,11 +27,11 @@ The line is green near the middle of the stone, yellow near an edge and red outs
 falls, ▲ and ▼ mark where the best line escapes, and they stay there while you rebuild.
 
 ## What's proved
-- No design holds more stone or ballast than its gorge provides, and what's shown as left is the
+- No design holds more stone or ballast than its gorge provides, and what's counted as left is the
   supply less what's in the arch. A change that's refused changes nothing, and one that's made
   changes only its own bay.
-- Pulling the scaffolding, the fall and any key pressed meanwhile leave every design as it was.
-  Restoring always returns to building, in the same gorge and bay.
+- Pulling the scaffolding, the fall and any attempt to build meanwhile leave every design as it
+  was. Restoring always returns to building, in the same gorge and bay.
 
 ## What's checked on every verdict
 The solver works in whole numbers, and checks its own answer each time. It's proved that an answer
