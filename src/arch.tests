@@ -2,6 +2,7 @@ import random
 import ./design { Change }
 import ./gorge { Gorge }
 import ./gorges
+import ./model
 import ./solutions
 
 // Blocks that are 3 deep, laid on this scaffolding between banks of this height.
@@ -72,59 +73,60 @@ test "a block has to reach below the top of the cliff" {
   expect judge(laid_on([10; 5], 10), none).outcome is :gaps(gaps) and gaps.size == 2
 }
 
-// A second way to the verdict, which shares no code with the first. It works in eighths of a unit,
-// and adds up the moments by walking across the span one unit at a time.
-fn model_joints(design: Design, cart: Cart) -> List<Joint>? {
-  bases = design.bays.map(bay => bay.base)
-  count = bases.size
-  var lows = List.filled(count + 1, -1000), highs = List.filled(count + 1, 1000)
-  (highs[0], highs[count]) = (8 * design.gorge.left_bank, 8 * design.gorge.right_bank)
-  for at, bay in design.bays {
-    (before, after) = (max(at - 1, 0), min(at + 1, count - 1))
-    half_rise = 4 * (bases[after] - bases[before]) / (after - before)
-    for (joint, low) in [(at, 8 * bay.base - half_rise), (at + 1, 8 * bay.base + half_rise)] {
-      lows[joint] = max(lows[joint], low)
-      highs[joint] = min(highs[joint], low + 8 * bay.depth)
-    }
+// Floats are compared to within one part in this many.
+const precision = 1_000_000
+
+fn is_close(a: F64, b: F64) -> Bool { (a - b).abs() * F64(precision) < 1.0 }
+
+// Checks all of a verdict against the second method. Only one line strays least, so a line that
+// balances the loads and strays by that much is the best one.
+fn check_verdict(design: Design, cart: Cart) {
+  verdict = judge(design, cart)
+  expect verdict.stands() == model.stands(design, cart)
+  expect verdict.stands() == verdict.line.all(crossing => not crossing.escapes)
+  joints = model.joints(design, cart) else {
+    expect verdict.outcome is :gaps(_)
+    return
   }
 
-  var joints = List<Joint>(), carried = 0, turning = 0
-  for x in 0..=4 * count {
-    if x % 4 == 0 {
-      if lows[x / 4] >= highs[x / 4] { return none }
-      joints.push(Joint { low: lows[x / 4], high: highs[x / 4], moment: turning })
-    }
-
-    if x % 4 == 2 {
-      carried += design.bays[x / 4].depth + design.bays[x / 4].ballast
-    }
-
-    if x == cart.x { carried += cart.weight }
-    turning += carried
+  expect verdict.line.size == joints.size
+  check_balance(verdict.line, joints)
+  var worst = 0.0
+  for at, crossing in verdict.line {
+    offset = joints[at].offset_of(crossing.at.y)
+    expect crossing.at.x == F64(4 * at) and is_close(crossing.offset, offset)
+    expect is_close(offset.abs(), 1.0) or crossing.escapes == (offset.abs() > 1.0)
+    worst = max(worst, offset.abs())
   }
 
-  joints
-}
+  share = (worst * F64(precision)).round().to_int() else panic("the line is nowhere")
+  expect model.has_line_within(joints, share + 1, precision)
+  expect not model.has_line_within(joints, share - 1, precision)
 
-// For a given thrust, a line fits if one fits each three joints. Each three limits the reciprocal
-// of the thrust from above and from below, so the arch stands if those limits leave any room.
-fn model_stands(design: Design, cart: Cart) -> Bool {
-  joints = model_joints(design, cart) else return false
-  var least = (0, 1), most = (1_000_000, 1)
-  for a, left in joints {
-    for b in a + 1..joints.size {
-      for c in b + 1..joints.size {
-        (middle, right) = (joints[b], joints[c])
-        hump = left.moment * (c - b) + right.moment * (b - a) - middle.moment * (c - a)
-        needed = middle.low * (c - a) - left.high * (c - b) - right.high * (b - a)
-        allowed = middle.high * (c - a) - left.low * (c - b) - right.low * (b - a)
-        if needed * least.1 > least.0 * hump { least = (needed, hump) }
-        if allowed * most.1 < most.0 * hump { most = (allowed, hump) }
+  if verdict.outcome is :hinges(pivots) {
+    expect 3 <= pivots.size <= 4
+    for at, pivot in pivots {
+      side = if pivot.is_on_top { 1.0 } else { -1.0 }
+      expect is_close(verdict.line[pivot.joint].offset, side * worst)
+      expect pivot.at.x == F64(4 * pivot.joint)
+        and joints[pivot.joint].offset_of(pivot.at.y) == side
+      if at > 0 {
+        expect pivots[at - 1].joint < pivot.joint and pivots[at - 1].is_on_top != pivot.is_on_top
       }
     }
+  } else {
+    expect verdict.outcome is :stands(margin) and is_close(margin, 1.0 - worst)
   }
+}
 
-  least.0 * most.1 <= most.0 * least.1
+// At each joint the line turns downward in proportion to the weight there.
+fn check_balance(line: [Crossing], joints: [model.Joint]) {
+  turns = List.filled_by(line.size - 2, at => {
+    turn = 2.0 * line[at + 1].at.y - line[at].at.y - line[at + 2].at.y
+    turn / F64(joints[at].moment + joints[at + 2].moment - 2 * joints[at + 1].moment)
+  })
+
+  expect turns.all(turn => is_close(turn, turns[0].abs()))
 }
 
 test "the verdict agrees with a second method, as each bridge is spoiled a step at a time" (
@@ -139,9 +141,7 @@ test "the verdict agrees with a second method, as each bridge is spoiled a step 
     }
 
     cart = Cart { weight: design.gorge.cart else 0, x: rng.below(design.gorge.span() + 1) }
-    verdict = judge(design, cart)
-    expect verdict.stands() == model_stands(design, cart)
-    expect verdict.stands() == verdict.line.all(crossing => not crossing.escapes)
+    check_verdict(design, cart)
   }
 }
 
@@ -153,6 +153,16 @@ test "the verdict agrees with a second method on thick, jagged and sagging arche
     design.apply(rng.below(design.bays.size), change) catch _ {}
   }
 
-  cart = Cart { weight: Size(rng.below(200)), x: rng.below(design.gorge.span() + 1) }
-  expect judge(design, cart).stands() == model_stands(design, cart)
+  check_verdict(design, Cart {
+    weight: Size(rng.below(200)),
+    x: rng.below(design.gorge.span() + 1),
+  })
+}
+
+// These are full of ties: straight rows, mirror images, and lines that just touch an edge.
+test "the verdict agrees with a second method on every small arch" {
+  (bank, cart) = (each(12, 20), Cart { weight: 6, x: each(-1, 4, 6, 8) })
+  for shape in 0..4.pow(4) {
+    check_verdict(laid_on(List.filled_by(4, at => 10 + shape / 4.pow(at) % 4), bank), cart)
+  }
 }
