@@ -21,16 +21,20 @@ fn color_between(from: Crossing, to: Crossing, part: F64) -> Rgb {
 // `shown` is how much of the line to draw, from 0 to 1, starting at the left bank.
 pub fn draw_line(edit stage: Stage, line: [Crossing], shown: F64) {
   end = shown * F64((line.size - 1) * bay_width)
+  var dots = List<(Point, Rgb)>()
   for at in 1..line.size {
     (from, to) = (line[at - 1], line[at])
     steps = stage.dots_between(from.at, to.at)
     for step in 0..steps {
       part = (F64(step) + 0.5) / F64(steps)
       point = from.at + (to.at - from.at) * part
-      if point.x > end { return }
-      stage.dot(point, color_between(from, to, part))
+      if point.x <= end { dots.push((point, color_between(from, to, part))) }
     }
   }
+
+  // A cell has the color of its last dot, so red goes last, or a narrow escape could be hidden.
+  dots.sort_by(((_, color)) => color == alarm)
+  for (point, color) in dots { stage.dot(point, color) }
 }
 
 // An arrow shows which way the line leaves the stone at each hinge.

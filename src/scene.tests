@@ -1,0 +1,224 @@
+// These tests read the verdict back off the screen, and check where it's drawn and in what color.
+import random
+import ./arch { Crossing, Verdict }
+import ./design { Change }
+import ./gorge { water_level }
+import ./plane { Point }
+import ./solutions
+
+// A cell of the screen. `middle` is in the gorge's units.
+data Cell { middle: Point, char: Char, style: tui.Style }
+data Screen { cells: List<Cell>, cell_size: Point, top: F64 }
+
+fn screen_of(state: Game, columns: Size, rows: Size, has_color: Bool = true) -> Screen {
+  var frame = Frame.new((columns, rows))
+  draw(edit frame, state, 0s, has_color)
+  ruler = Stage.new(columns, rows, state.design().bays.size)
+  var cells = List<Cell>()
+  for row, runs in frame.runs() {
+    var column = 0
+    for run in runs {
+      for char in run.text.chars {
+        middle = Point { x: ruler.x_of(column), y: (F64(rows - row) - 0.5) * ruler.cell().y }
+        cells.push(Cell { middle, char, style: run.style })
+        column += 1
+      }
+    }
+  }
+
+  Screen { cells, cell_size: ruler.cell(), top: ruler.top() }
+}
+
+type Hue = green | yellow | red | other
+
+fn hue_of(color: tui.Color) -> Hue {
+  match color {
+    :rgb(0..=127, 200..=255, 0..=127) => :green
+    :rgb(200..=255, 200..=255, 0..=127) => :yellow
+    :rgb(200..=255, 0..=80, 0..=80) => :red
+    else => :other
+  }
+}
+
+fn Cell.is_line(self) -> Bool { @char is '⠁'..='⣿' }
+fn Cell.is_arrow(self) -> Bool { @char is '▲' | '▼' }
+
+// The column and row of each Braille dot, from the top left, in the order of Unicode's bits.
+const braille = [(0, 0), (0, 1), (0, 2), (1, 0), (1, 1), (1, 2), (0, 3), (1, 3)]
+
+fn Screen.dots(self) -> List<Point> {
+  var found = List<Point>()
+  for cell in @cells {
+    for bit, (column, row) in braille {
+      if cell.is_line() and ((Int(cell.char) >> bit) & 1) == 1 {
+        (across, up) = ((F64(column) - 0.5) / 2.0, (1.5 - F64(row)) / 4.0)
+        found.push(cell.middle + Point { x: across * @cell_size.x, y: up * @cell_size.y })
+      }
+    }
+  }
+
+  found
+}
+
+// Whether a line at this height is clear of the river and of the top of the screen.
+fn Screen.can_show(self, y: F64) -> Bool {
+  F64(water_level) + 0.25 + @cell_size.y < y < @top - @cell_size.y / 4.0
+}
+
+// The least and greatest of something that runs straight from joint to joint, within `reach` of x.
+fn range_near(line: [Crossing], x: F64, reach: F64, value: fn(Crossing) -> F64) -> (F64, F64) {
+  at = line.find_last_where(crossing => crossing.at.x < x) else panic("{x} is on the left bank")
+  (from, to) = (value(line[at]), value(line[at + 1]))
+  middle = from + (to - from) * (x - line[at].at.x) / 4.0
+  (middle - (to - from).abs() * reach / 4.0, middle + (to - from).abs() * reach / 4.0)
+}
+
+// Every dot is on the line, and the line has dots all the way across.
+fn check_place(screen: Screen, line: [Crossing]) {
+  (dots, size) = (screen.dots(), screen.cell_size)
+  for dot in dots {
+    (low, high) = range_near(line, dot.x, size.x / 2.0, crossing => crossing.at.y)
+    expect low - size.y / 4.0 <= dot.y <= high + size.y / 4.0
+  }
+
+  var x = size.x / 2.0
+  while x < line[line.size - 1].at.x {
+    (low, high) = range_near(line, x, size.x / 2.0, crossing => crossing.at.y)
+    if screen.can_show(low) and screen.can_show(high) {
+      expect screen.cells.any(cell => {
+        (cell.is_line() or cell.is_arrow() or cell.char == 'X') and (cell.middle.x - x).abs() < 0.01
+      })
+    }
+
+    x += size.x
+  }
+}
+
+fn check_colors(screen: Screen, line: [Crossing]) {
+  reach = screen.cell_size.x / 2.0
+  escapes = line.filter(crossing => crossing.escapes)
+  for cell in screen.cells.filter(cell => cell.is_line()) {
+    (low, high) = range_near(line, cell.middle.x, reach, crossing => crossing.offset)
+    (nearest, furthest) = (max(max(low, -high), 0.0), max(-low, high))
+    is_by_escape = escapes.any(escape => (escape.at.x - cell.middle.x).abs() - reach < 1.0)
+    hue = hue_of(cell.style.color)
+    expect match hue {
+      :green => nearest <= 0.5
+      :yellow => furthest > 0.5 and nearest <= 1.0
+      :red => not escapes.is_empty() and (furthest > 1.0 or is_by_escape)
+      :other => false
+    }
+  }
+
+  // However narrowly the line escapes, there's something red at that joint.
+  for escape in escapes.filter(escape => screen.can_show(escape.at.y)) {
+    beside = screen.cells.filter(cell => (cell.middle.x - escape.at.x).abs() < 2.0 * reach)
+    expect beside.any(cell => {
+      if cell.is_line() { hue_of(cell.style.color) is :red } else { cell.char is '▲' | '▼' | 'X' }
+    })
+  }
+}
+
+// Each hinge has an arrow in the next row out from the line, which points away from the stone.
+fn check_arrows(screen: Screen, verdict: Verdict) {
+  arrows = screen.cells.filter(cell => cell.is_arrow()).sorted_by(cell => cell.middle.x)
+  :hinges(pivots) = verdict.outcome else {
+    expect arrows.is_empty()
+    return
+  }
+
+  expect arrows.size == pivots.size
+  size = screen.cell_size
+  for at, arrow in arrows {
+    crossing = verdict.line[pivots[at].joint]
+    is_above = crossing.offset > 0.0
+    expect crossing.escapes and arrow.char == if is_above { '▲' } else { '▼' }
+    expect hue_of(arrow.style.background) is :red
+    expect (arrow.middle.x - crossing.at.x).abs() < 0.51 * size.x
+
+    y = (crossing.at.y + if is_above { size.y } else { -size.y }).clamp(0.0, screen.top)
+    expect (arrow.middle.y - y).abs() < 0.51 * size.y
+  }
+}
+
+fn check_verdict_shown(state: Game, columns: Size, rows: Size) {
+  current = state.trial else panic("the scaffolding is up")
+  screen = screen_of(state, columns, rows)
+  check_place(screen, current.verdict.line)
+  check_colors(screen, current.verdict.line)
+  if current.phase is not :crossing { check_arrows(screen, current.verdict) }
+}
+
+fn as_laid(level: Size) -> Game {
+  var state = Game.new()
+  for _ in 0..level { state.act(:next_gorge) }
+  for _ in 0..state.design().bays.size { state.act(:change(:lay)) }
+  state
+}
+
+fn Game.change_bay(edit self, at: Int, change: Change) {
+  while @cursor > at { @act(:left) }
+  while @cursor < at { @act(:right) }
+  @act(:change(change))
+}
+
+fn bridge(level: Size) -> Game {
+  var state = as_laid(level)
+  for (at, change) in solutions.changes(level) { state.change_bay(at, change) }
+  state
+}
+
+// Pulls the scaffolding, and waits until the arch either stands or is about to fall.
+fn Game.pull(edit self) {
+  @act(:go_on)
+  while @trial?.phase is some(:striking | :crossing) { @tick() }
+}
+
+// The smallest window, the usual one and a large one, less the three rows of text.
+const sizes: List<(Size, Size)> = [(40, 10), (80, 21), (150, 45)]
+
+test "the line and its arrows are drawn where the verdict puts them, before and after the fall" {
+  var state = as_laid(each(0..8))
+  (columns, rows) = sizes[each(0..sizes.size)]
+  state.pull()
+  check_verdict_shown(state, columns, rows)
+  while state.is_moving() { state.tick() }
+  check_verdict_shown(state, columns, rows)
+}
+
+test "the line follows the cart across" {
+  var state = bridge(4)
+  state.act(:go_on)
+  for _ in 0..each(60, 100, 140) { state.tick() }
+  expect state.trial?.phase is some(:crossing)
+  check_verdict_shown(state, 80, 21)
+}
+
+test "the arrows are in the same places on the restored design" {
+  var state = as_laid(each(1..8))
+  state.pull()
+  verdict = state.trial?.verdict else panic("the scaffolding is up")
+  state.act(:restore)
+  check_arrows(screen_of(state, 80, 21), verdict)
+}
+
+test "a narrow escape at the left cliff is red even in the smallest window" {
+  var state = as_laid(1)
+  state.change_bay(3, :raise)
+  state.pull()
+  expect state.trial is some(current) and current.verdict.line[0].escapes
+  check_verdict_shown(state, 40, 10)
+}
+
+test "any verdict is drawn truly, in a window of any size" (seed: u32) {
+  set_time_limit(120s)
+  var rng = random.new(seed)
+  var state = bridge(rng.below(8))
+  changes = Change.all.filter(change => change is not :lift_off)
+  for _ in 0..rng.below(30) {
+    state.change_bay(rng.below(state.design().bays.size), changes[rng.below(changes.size)])
+  }
+
+  state.pull()
+  check_verdict_shown(state, 40 + rng.below(50), 10 + rng.below(15))
+}
