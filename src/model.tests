@@ -2,6 +2,7 @@
 // and mustn't, or one slip would change both.
 import ./arch { Cart }
 import ./design { Design }
+import ./plane { Point }
 
 // Heights are in eighths of a unit.
 pub data Joint { low: Int, high: Int, moment: Int }
@@ -9,17 +10,29 @@ pub data Joint { low: Int, high: Int, moment: Int }
 // 0 at the joint's middle, 1 at its upper edge and -1 at its lower one.
 pub fn Joint.offset_of(self, y: F64) -> F64 { (16.0 * y - F64(@low + @high)) / F64(@high - @low) }
 
+// How far a block's underside rises from its middle to its right side, in eighths.
+fn half_rise(design: Design, at: Int) -> Int {
+  (before, after) = (max(at - 1, 0), min(at + 1, design.bays.size - 1))
+  4 * (design.bays[after].base - design.bays[before].base) / (after - before)
+}
+
+// How far a point over the gorge is from leaving the stone, up or down. It's negative outside.
+pub fn depth_inside(design: Design, point: Point) -> F64 {
+  at = (point.x / 4.0).floor().to_int(0, design.bays.size - 1) else panic("it's on a bank")
+  bay = design.bays[at]
+  underside = F64(bay.base) + (point.x - F64(4 * at + 2)) * F64(half_rise(design, at)) / 16.0
+  min(point.y - underside, underside + F64(bay.depth) - point.y)
+}
+
 // This adds up the moments by walking across the span one unit at a time. It's none if there's a
 // gap.
 pub fn joints(design: Design, cart: Cart) -> List<Joint>? {
-  bases = design.bays.map(bay => bay.base)
-  count = bases.size
+  count = design.bays.size
   var lows = List.filled(count + 1, -1000), highs = List.filled(count + 1, 1000)
   (highs[0], highs[count]) = (8 * design.gorge.left_bank, 8 * design.gorge.right_bank)
   for at, bay in design.bays {
-    (before, after) = (max(at - 1, 0), min(at + 1, count - 1))
-    half_rise = 4 * (bases[after] - bases[before]) / (after - before)
-    for (joint, low) in [(at, 8 * bay.base - half_rise), (at + 1, 8 * bay.base + half_rise)] {
+    rise = half_rise(design, at)
+    for (joint, low) in [(at, 8 * bay.base - rise), (at + 1, 8 * bay.base + rise)] {
       lows[joint] = max(lows[joint], low)
       highs[joint] = min(highs[joint], low + 8 * bay.depth)
     }

@@ -3,6 +3,7 @@ import random
 import ./arch { Crossing, Verdict }
 import ./design { Change }
 import ./gorge { water_level }
+import ./model
 import ./plane { Point }
 import ./solutions
 
@@ -208,6 +209,40 @@ test "a narrow escape at the left cliff is red even in the smallest window" {
   state.pull()
   expect state.trial is some(current) and current.verdict.line[0].escapes
   check_verdict_shown(state, 40, 10)
+}
+
+test "an X marks each gap" {
+  var state = as_laid(0)
+  for _ in 0..6 { state.change_bay(2, :raise) }
+  state.change_bay(8, :lift_off)
+  state.pull()
+  screen = screen_of(state, 150, 45)
+  marks = screen.cells.filter(cell => cell.char == 'X').sorted_by(cell => cell.middle.x)
+
+  // The raised block leaves openings from 25.25 to 26.75 and from 27.75 to 29.25.
+  gaps = [Point { x: 8.0, y: 26.0 }, Point { x: 12.0, y: 28.5 }, Point { x: 34.0, y: 25.0 }]
+  expect marks.size == gaps.size
+  for at, mark in marks {
+    away = mark.middle - gaps[at]
+    expect away.x.abs() < 0.51 * screen.cell_size.x and away.y.abs() < 0.51 * screen.cell_size.y
+    expect hue_of(mark.style.background) is :red
+  }
+}
+
+// The line is read against the stone, so that has to be in the right place too.
+test "the stone is drawn where the verdict takes it to be" {
+  var state = bridge(each(0..8))
+  state.act(:go_on)
+  for _ in 0..striking_ticks { state.tick() }
+  screen = screen_of(state, 150, 45, has_color: false)
+  for cell in screen.cells.filter(cell => 0.0 < cell.middle.x < F64(state.design().gorge.span())) {
+    // A cell without color shows what's just above its middle. The line is reversed on stone.
+    point = cell.middle + Point { x: 0.0, y: screen.cell_size.y / 16.0 }
+    inside = model.depth_inside(state.design(), point)
+    if inside.abs() > 0.001 {
+      expect (cell.char is '▒' | '▓' or cell.style.reverse) == (inside > 0.0)
+    }
+  }
 }
 
 test "any verdict is drawn truly, in a window of any size" (seed: u32) {
