@@ -19,7 +19,8 @@
   of each joint that both stones share. A line that just touches an edge fits.
 - A cliff takes thrust anywhere below its top, and none above it.
 - The best line is the one that strays least from the middle of the joints, as a share of each
-  joint's depth. "To spare" is the share that it never needs, with the cart at its worst place.
+  joint's depth. "To spare" is the share that it never needs, with the cart at its worst place,
+  rounded down to a whole percentage.
 - The scaffolding can be pulled at any time. A missing block, or stones that meet only at a corner
   or not at all, is a gap, and brings everything down. With a block missing, no line is drawn.
 - A measure of ballast weighs the same as one of stone, but carries no thrust. It has its own supply.

@@ -22,7 +22,7 @@ pub data Crossing { at: Point, offset: F64, escapes: Bool }
 pub data Pivot { joint: Size, at: Point, is_on_top: Bool }
 
 pub type Outcome =
-  | stands(margin: F64)  // the share of every joint's depth that the line doesn't need
+  | stands(margin: Int)  // the percentage of every joint's depth that the line doesn't need
   | hinges(List<Pivot>)  // three or four, from left to right
   | gaps(List<Point>)    // where a block is missing, or stones don't meet
 
@@ -131,10 +131,7 @@ pub fn judge(design: Design, cart: Cart?) -> Verdict {
   line = List.filled_by(joints.size, at => crossing(analysis.line, at, joints[at], contacts[at]))
   if not gaps.is_empty() { return Verdict { outcome: :gaps(gaps), line } }
   if analysis.stands() {
-    return Verdict {
-      outcome: :stands(1.0 - F64(analysis.stray.offset) / F64(analysis.stray.room)),
-      line,
-    }
+    return Verdict { outcome: :stands(margin_of(analysis.stray)), line }
   }
 
   pivots = analysis.hinges.map(hinge => {
@@ -145,6 +142,9 @@ pub fn judge(design: Design, cart: Cart?) -> Verdict {
 
   Verdict { outcome: :hinges(pivots), line }
 }
+
+// This rounds down.
+fn margin_of(stray: thrust.Stray) -> Int { Int(100 * (stray.room - stray.offset) / stray.room) }
 
 fn crossing(line: thrust.Line, at: Size, joint: Joint, shared: Face) -> Crossing {
   scaled = line.scaled_height(at, joint)

@@ -33,7 +33,7 @@ test "blocks on a parabola meet face to face, and stand" {
   verdict = judge(design, none)
 
   // The two end blocks have only one neighbor to slope toward, so they are a little off the curve.
-  expect verdict.outcome is :stands(margin) and 0.79 < margin < 0.80
+  expect verdict.outcome == :stands(79)
   expect verdict.line.size == 11 and verdict.line.all(crossing => not crossing.escapes)
 }
 
@@ -115,7 +115,9 @@ fn check_verdict(design: Design, cart: Cart) {
       }
     }
   } else {
-    expect verdict.outcome is :stands(margin) and is_close(margin, 1.0 - worst)
+    :stands(margin) = verdict.outcome else panic("there's no gap")
+    expect model.has_line_within(joints, 100 - margin, 100)
+    expect not model.has_line_within(joints, 99 - margin, 100)
   }
 }
 

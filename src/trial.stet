@@ -19,7 +19,7 @@ pub type Phase =
 pub type Trial {
   pub readonly cart: Cart?,
   pub readonly verdict: Verdict,         // with the cart where it is now
-  pub readonly least_margin: F64 = 1.0,  // of the verdicts so far
+  pub readonly least_margin: Int = 100,  // of the verdicts so far
   pub readonly phase: Phase = :striking,
   pub readonly age: Size = 0,  // ticks since this phase began
 }

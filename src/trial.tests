@@ -26,5 +26,5 @@ test "the margin is that of the cart's worst place" {
   design = solutions.bridge(4)
   trial = run_to_end(design)
   expect trial.phase is :standing and trial.cart?.x == design.gorge.span() + road.run_up
-  expect trial.verdict.outcome is :stands(unloaded) and 0.0 < trial.least_margin < unloaded
+  expect trial.verdict.outcome is :stands(unloaded) and 0 < trial.least_margin < unloaded
 }

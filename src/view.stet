@@ -111,7 +111,7 @@ fn trial_status(state: Game, current: Trial) -> (Text, Style) {
 fn victory(state: Game, current: Trial) -> Text {
   feat = if current.cart is none { "It stands" } else { "The cart is across" }
   finale = if state.bridged.size == state.designs.size { " All gorges bridged!" } else { "" }
-  "{feat}, with {(100.0 * current.least_margin).floor()}% of the depth to spare.{finale}"
+  "{feat}, with {current.least_margin}% of the depth to spare.{finale}"
 }
 
 const building_keys: List<(Text, Text)> = [

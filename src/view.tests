@@ -88,6 +88,12 @@ test "Enter pulls the scaffolding, and leads on from an arch that stands" {
   expect player.press("\r").contains("2/8 Abbot's Leap")
 }
 
+test "a margin that's a whole percentage isn't rounded down any further" {
+  var player = Player {}
+  _ = player.press("{lay_all}{left}{up}{left}{up}{left.repeat(9)}{up}\r")
+  expect player.wait(60).contains("with 32% of the depth to spare")
+}
+
 test "an arch that can't stand shows its best line, and four places where that escapes" {
   var player = Player {}
   _ = player.press("n{lay_all}\r")
