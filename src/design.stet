@@ -29,8 +29,21 @@ pub type Design { pub readonly gorge: Gorge, pub readonly bays: List<Bay> }
   claim @bays.sum(bay => bay.depth) <= @gorge.stone
   claim @bays.sum(bay => bay.ballast) <= @gorge.ballast
 
+  // The bays span the gorge, and each stays clear of the ships and within the crane's reach.
+  claim @bays.size == @gorge.scaffold.size
+  claim every at, bay in @bays {
+    @gorge.headroom(at) <= bay.base and bay.base + bay.depth + bay.ballast <= ceiling
+  }
+
+  // There are no slivers, and no ballast without a block under it.
+  claim every bay in @bays {
+    bay.depth >= min_depth or (bay.depth == 0 and bay.ballast == 0)
+  }
+
 // Bare scaffolding.
 pub fn Design.new(take gorge: Gorge) -> Design {
+  require every at, base in gorge.scaffold { gorge.headroom(at) <= base <= ceiling }
+
   Design { bays: gorge.scaffold.map(base => Bay { base }), gorge }
 }
 
@@ -52,6 +65,25 @@ pub fn Design.apply(edit self, at: Size, change: Change) {
 
   claim if fails { identical(self, old self) }
   claim identical(@gorge, old @gorge) and @bays == (old @bays).with_item_at(at, @bays[at])
+
+  // Whatever is there can be taken off, and what's off counts as left.
+  spec was = old @bays[at]
+  claim if change is :lift_off { @bays[at] == Bay { base: was.base } }
+  claim if change is :thin and was.depth > min_depth { @bays[at].depth == was.depth - 1 }
+  claim if change is :remove_ballast and was.ballast > 0 { @bays[at].ballast == was.ballast - 1 }
+
+  // The supplies can be used to the last measure, wherever the crane can reach.
+  spec stone = (old self).stone_left()
+  spec ballast = (old self).ballast_left()
+  spec has_room = was.is_laid() and was.top() < ceiling
+  claim if change is :thicken and has_room and stone > 0 { @bays[at].depth == was.depth + 1 }
+  claim if change is :add_ballast and has_room and ballast > 0 {
+    @bays[at].ballast == was.ballast + 1
+  }
+
+  claim if change is :lay and was.top() + usual_depth <= ceiling and stone >= min_depth {
+    @bays[at].is_laid()
+  }
 
   before = @bays[at]
   after = changed(before, change, @new_block_depth())

@@ -32,6 +32,12 @@ pub fn Game.act(edit self, action: Action) {
   // Only building changes a design, and nothing can be built while the scaffolding is out.
   claim if action is not :change(_) or old @trial is not none { identical(@designs, old @designs) }
 
+  // Building in one gorge leaves the others as they were.
+  claim @designs.size == (old @designs).size
+  claim every level, kept in old @designs {
+    if level != old @level { identical(@designs[level], kept) }
+  }
+
   // One key brings the scaffolding back, in the same gorge and with the same bay selected.
   claim if action is :restore {
     @trial is none and @level == old @level and @cursor == old @cursor

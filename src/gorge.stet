@@ -10,7 +10,7 @@ pub const lowest_base = 8
 pub const ceiling = 36
 
 // A ship whose mast has to pass under the bays from `first` to `last`.
-pub data Ship { first: Size, last: Size, mast: Int }
+pub data Ship { first: Size, last: Size, mast: Int } where mast >= lowest_base
 
 pub data Gorge {
   name: Text,
@@ -28,6 +28,11 @@ pub fn Gorge.span(self) -> Int { @scaffold.size * bay_width }
 
 // The lowest that the underside of a bay's block may be, measured at its middle.
 pub fn Gorge.headroom(self, bay: Size) -> Int {
+  claim result >= lowest_base
+  claim every ship in @ships {
+    if ship.first <= bay <= ship.last { result >= ship.mast }
+  }
+
   @ships.filter(ship => ship.first <= bay <= ship.last).map(ship => ship.mast).max()
     else lowest_base
 }
