@@ -2,10 +2,13 @@
 //
 // Each block is a parallelogram with upright sides, cut to slope toward its neighbors. So its
 // weight is its depth, and acts at the middle of its bay. The same goes for its ballast.
+part arch_proof
+
 import ./design { Design }
 import ./gorge { bay_width }
 import ./plane { Point, Quad }
-import ./thrust { Joint }
+import ./statics { Load, can_stand, has_gap, load_of }
+import ./thrust { AnyLine, Joint }
 
 // The corners of a sloping block fall on quarters of a unit.
 const quarters = 4
@@ -51,6 +54,11 @@ fn face(design: Design, at: Size, side: Int) -> Face {
 // What the two sides of a joint share. If they don't meet, `high` is no more than `low`. A cliff
 // takes thrust anywhere below its top.
 fn contact(design: Design, joint: Size) -> Face {
+  require joint <= design.bays.size
+
+  claim result.low == statics.low_edge(design, joint)
+    and result.high == statics.high_edge(design, joint)
+
   if joint == 0 {
     return against_cliff(face(design, 0, -1), design.gorge.left_bank)
   }
@@ -66,9 +74,13 @@ fn against_cliff(stone: Face, bank: Int) -> Face {
 }
 
 fn moment(design: Design, cart: Cart?, joint: Size) -> Int {
+  claim result == statics.moment_at(design, load_of(cart), joint)
+
   x = joint * bay_width
   var total = 0
   for at, bay in design.bays[..joint] {
+    invariant total == statics.own_moment(design, at, x)
+
     total += (bay.depth + bay.ballast) * (x - at * bay_width - bay_width / 2)
   }
 
@@ -93,6 +105,8 @@ pub fn layer(design: Design, at: Size, from: Int, to: Int) -> Quad {
 
 // The joints at which laid stones miss each other, or miss a cliff.
 pub fn open_joints(design: Design) -> List<Point> {
+  claim if design.bays.all(bay => bay.depth > 0) { result.is_empty() == not has_gap(design) }
+
   var found = List<Point>()
   for joint in 0..=design.bays.size {
     beside = design.bays[max(joint - 1, 0)..min(joint + 1, design.bays.size)]
@@ -106,6 +120,9 @@ pub fn open_joints(design: Design) -> List<Point> {
 }
 
 pub fn judge(design: Design, cart: Cart?) -> Verdict {
+  claim result.stands() == can_stand(design, load_of(cart))
+  claim (result.outcome is :gaps(_)) == has_gap(design)
+
   var gaps = open_joints(design)
   for at, bay in design.bays {
     if not bay.is_laid() {
@@ -115,21 +132,13 @@ pub fn judge(design: Design, cart: Cart?) -> Verdict {
 
   if design.bays.any(bay => not bay.is_laid()) { return Verdict { outcome: :gaps(gaps), line: [] } }
 
-  // No line can cross an open joint, but the one that's shown is aimed through the opening.
-  contacts = List.filled_by(design.bays.size + 1, joint => contact(design, joint))
-  joints = List.filled_by(contacts.size, joint => {
-    Face { low, high } = contacts[joint]
-    moment = moment(design, cart, joint)
-    if low < high {
-      Joint { low, high, moment }
-    } else {
-      Joint { low: high - 1, high: low + 1, moment }
-    }
-  })
-
+  joints = joints_of(design, cart)
   analysis = thrust.analyze(joints)
-  line = List.filled_by(joints.size, at => crossing(analysis.line, at, joints[at], contacts[at]))
+  line =
+    List.filled_by(joints.size, at => crossing(analysis.line, at, joints[at], contact(design, at)))
   if not gaps.is_empty() { return Verdict { outcome: :gaps(gaps), line } }
+
+  proof same_lines_fit(design, load_of(cart), joints)
   if analysis.stands() {
     return Verdict { outcome: :stands(margin_of(analysis.stray)), line }
   }
@@ -141,6 +150,22 @@ pub fn judge(design: Design, cart: Cart?) -> Verdict {
   })
 
   Verdict { outcome: :hinges(pivots), line }
+}
+
+// No line can cross an open joint, but the one that's shown is aimed through the opening.
+fn joints_of(design: Design, cart: Cart?) -> List<Joint> {
+  claim result.size == design.bays.size + 1
+  claim if not has_gap(design) { describes(result, design, load_of(cart)) }
+
+  List.filled_by(design.bays.size + 1, joint => {
+    Face { low, high } = contact(design, joint)
+    moment = moment(design, cart, joint)
+    if low < high {
+      Joint { low, high, moment }
+    } else {
+      Joint { low: high - 1, high: low + 1, moment }
+    }
+  })
 }
 
 // This rounds down.

@@ -22,7 +22,7 @@ pub data Gorge {
   stone: Size,
   ballast: Size,
   cart: Size? = none,  // its weight
-}
+} where scaffold.size >= 3
 
 pub fn Gorge.span(self) -> Int { @scaffold.size * bay_width }
 

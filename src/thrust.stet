@@ -13,6 +13,14 @@ pub data Joint { low: Int, high: Int, moment: Int } where low < high
 // all that equilibrium allows. The horizontal thrust is scale / bend, and has no upper limit.
 pub data Line { start: i128, slope: i128, bend: i128, scale: i128 } where scale > 0 and bend >= 0
 
+// The same with no limit on its numbers, so that a claim can speak of every line there is.
+pub spec data AnyLine { start: Int, slope: Int, bend: Int, scale: Int }
+  where scale > 0 and bend >= 0
+
+pub spec fn exact(line: Line) -> AnyLine {
+  AnyLine { start: line.start, slope: line.slope, bend: line.bend, scale: line.scale }
+}
+
 // A joint that opens by `turn`. It pivots on its lower edge if that's positive, and on its upper
 // edge if it's negative.
 pub data Hinge { joint: Size, turn: Int }
@@ -31,25 +39,25 @@ pub fn Line.scaled_height(self, at: Int, joint: Joint) -> i128 {
   @start + @slope * at - @bend * joint.moment
 }
 
-pub spec fn height_of(line: Line, at: Int, joint: Joint) -> Int {
+pub spec fn height_of(line: AnyLine, at: Int, joint: Joint) -> Int {
   line.start + line.slope * at - line.bend * joint.moment
 }
 
 // The line passes between the edges of every joint.
-pub spec fn fits(joints: [Joint], line: Line) -> Bool {
+pub spec fn fits(joints: [Joint], line: AnyLine) -> Bool {
   every at, joint in joints {
     line.scale * joint.low <= height_of(line, at, joint) <= line.scale * joint.high
   }
 }
 
 // The line passes this joint no further from its middle than `stray` allows.
-pub spec fn is_near(line: Line, at: Int, joint: Joint, stray: Stray) -> Bool {
+pub spec fn is_near(line: AnyLine, at: Int, joint: Joint, stray: Stray) -> Bool {
   from_middle = 2 * height_of(line, at, joint) - line.scale * (joint.low + joint.high)
   allowed = stray.offset * line.scale * (joint.high - joint.low)
   -allowed <= from_middle * stray.room <= allowed
 }
 
-pub spec fn is_within(joints: [Joint], line: Line, stray: Stray) -> Bool {
+pub spec fn is_within(joints: [Joint], line: AnyLine, stray: Stray) -> Bool {
   every at, joint in joints { is_near(line, at, joint, stray) }
 }
 
@@ -59,14 +67,14 @@ pub fn analyze(joints: [Joint]) -> Analysis {
   require joints.size >= 4
 
   // If it stands then its line fits, and if it doesn't then no line does.
-  claim if result.stands() { fits(joints, result.line) }
+  claim if result.stands() { fits(joints, exact(result.line)) }
   claim if not result.stands() {
-    every line: Line { not fits(joints, line) }
+    every line: AnyLine { not fits(joints, line) }
   }
 
   // The line strays no more than is reported, and no line strays less.
-  claim is_within(joints, result.line, result.stray)
-  claim every line: Line, other: Stray {
+  claim is_within(joints, exact(result.line), result.stray)
+  claim every line: AnyLine, other: Stray {
     if is_within(joints, line, other) {
       result.stray.offset * other.room <= other.offset * result.stray.room
     }
@@ -78,13 +86,13 @@ pub fn analyze(joints: [Joint]) -> Analysis {
   if not is_mechanism(joints, hinges) { panic("the hinges can't move") }
   if not stays_within(joints, line, stray) { panic("the line isn't the best one") }
 
-  prove every other: Line, bound: Stray {
+  prove every other: AnyLine, bound: Stray {
     if is_within(joints, other, bound) { stray.offset * bound.room <= bound.offset * stray.room }
   } by {
     none_strays_less(joints, hinges, other, bound)
   }
 
-  prove every other: Line {
+  prove every other: AnyLine {
     if fits(joints, other) { is_within(joints, other, Stray { offset: 1, room: 1 }) }
   }
 
@@ -196,7 +204,7 @@ fn is_mechanism(joints: [Joint], hinges: [Hinge]) -> Bool {
 }
 
 fn stays_within(joints: [Joint], line: Line, stray: Stray) -> Bool {
-  claim if result { is_within(joints, line, stray) }
+  claim if result { is_within(joints, exact(line), stray) }
 
   for at, joint in joints {
     from_middle = 2 * line.scaled_height(at, joint) - line.scale * (joint.low + joint.high)

@@ -26,7 +26,7 @@ spec fn total_room(joints: [Joint], hinges: [Hinge]) -> Int {
   hinges.sum(hinge => room_at(joint_at(joints, hinge), hinge.turn))
 }
 
-spec fn total_height(joints: [Joint], hinges: [Hinge], line: Line) -> Int {
+spec fn total_height(joints: [Joint], hinges: [Hinge], line: AnyLine) -> Int {
   hinges.sum(hinge => hinge.turn * height_of(line, hinge.joint, joint_at(joints, hinge)))
 }
 
@@ -37,7 +37,7 @@ spec fn can_move(joints: [Joint], hinges: [Hinge]) -> Bool {
     and total_work(joints, hinges) >= 0
 }
 
-proof fn heights_add_up(joints: [Joint], hinges: [Hinge], line: Line) {
+proof fn heights_add_up(joints: [Joint], hinges: [Hinge], line: AnyLine) {
   claim total_height(joints, hinges, line)
     == line.start * total_rotation(hinges)
       + line.slope * total_drop(hinges)
@@ -46,14 +46,14 @@ proof fn heights_add_up(joints: [Joint], hinges: [Hinge], line: Line) {
   if hinges.size > 0 { heights_add_up(joints, hinges[..hinges.size - 1], line) }
 }
 
-proof fn one_hinge_is_bounded(joint: Joint, hinge: Hinge, line: Line, bound: Stray) {
+proof fn one_hinge_is_bounded(joint: Joint, hinge: Hinge, line: AnyLine, bound: Stray) {
   require is_near(line, hinge.joint, joint, bound)
   claim line.scale * bound.room * offset_at(joint, hinge.turn)
     <= line.scale * bound.offset * room_at(joint, hinge.turn)
       + 2 * bound.room * (hinge.turn * height_of(line, hinge.joint, joint))
 }
 
-proof fn hinges_are_bounded(joints: [Joint], hinges: [Hinge], line: Line, bound: Stray) {
+proof fn hinges_are_bounded(joints: [Joint], hinges: [Hinge], line: AnyLine, bound: Stray) {
   require is_within(joints, line, bound), hinges.all(hinge => hinge.joint < joints.size)
   claim line.scale * bound.room * total_offset(joints, hinges)
     <= line.scale * bound.offset * total_room(joints, hinges)
@@ -65,7 +65,7 @@ proof fn hinges_are_bounded(joints: [Joint], hinges: [Hinge], line: Line, bound:
   }
 }
 
-proof fn none_strays_less(joints: [Joint], hinges: [Hinge], line: Line, bound: Stray) {
+proof fn none_strays_less(joints: [Joint], hinges: [Hinge], line: AnyLine, bound: Stray) {
   require can_move(joints, hinges), is_within(joints, line, bound)
   claim total_offset(joints, hinges) * bound.room <= bound.offset * total_room(joints, hinges)
 

@@ -1,0 +1,98 @@
+// What it means for a design to stand, for claims to use. None of this is built.
+//
+// It says again, from the blocks alone, what arch.stet works out. Don't share code between the two,
+// or one slip would change both. Heights are in quarters of a unit.
+import ./arch { Cart }
+import ./design { Bay, Design }
+import ./gorge { bay_width }
+import ./thrust { AnyLine }
+
+// A spec function needs a value even for a bay that isn't there.
+pub spec fn bay_at(design: Design, at: Int) -> Bay { design.bays.get(at) else Bay { base: 0 } }
+
+// A block slopes as the line between its neighbors does, or at an end, toward its only neighbor.
+// This is how far it rises in half a bay.
+pub spec fn half_rise(design: Design, at: Int) -> Int {
+  (before, after) = (max(at - 1, 0), min(at + 1, design.bays.size - 1))
+  rise = bay_at(design, after).base - bay_at(design, before).base
+  if after - before == 2 { rise } else { 2 * rise }
+}
+
+// The underside and the back of block `at`, at one of the two joints that it touches.
+pub spec fn underside(design: Design, at: Int, joint: Int) -> Int {
+  4 * bay_at(design, at).base
+    + if joint > at { half_rise(design, at) } else { -half_rise(design, at) }
+}
+
+pub spec fn back(design: Design, at: Int, joint: Int) -> Int {
+  underside(design, at, joint) + 4 * bay_at(design, at).depth
+}
+
+// The edges of the part of a joint that both sides share. A cliff has a top, but no underside.
+pub spec fn low_edge(design: Design, joint: Int) -> Int {
+  (left, right) = (underside(design, joint - 1, joint), underside(design, joint, joint))
+  if joint == 0 { right } else if joint == design.bays.size { left } else { max(left, right) }
+}
+
+pub spec fn high_edge(design: Design, joint: Int) -> Int {
+  min(
+    if joint == 0 { 4 * design.gorge.left_bank } else { back(design, joint - 1, joint) },
+    if joint == design.bays.size {
+      4 * design.gorge.right_bank
+    } else {
+      back(design, joint, joint)
+    },
+  )
+}
+
+// A block is missing, or two sides of a joint meet only at a corner or not at all.
+pub spec fn has_gap(design: Design) -> Bool {
+  design.bays.any(bay => bay.depth == 0)
+    or any joint in 0..=design.bays.size { high_edge(design, joint) <= low_edge(design, joint) }
+}
+
+// The turning effect about x of the stone and ballast in the first `count` bays, each of which
+// bears on the middle of its bay.
+pub spec fn own_moment(design: Design, count: Int, x: Int) -> Int {
+  if count <= 0 { return 0 }
+  bay = bay_at(design, count - 1)
+  own_moment(design, count - 1, x)
+    + (bay.depth + bay.ballast) * (x - count * bay_width + bay_width / 2)
+}
+
+// A weight that bears on one point.
+pub spec data Load { weight: Int, x: Int }
+
+pub spec fn load_of(cart: Cart?) -> Load {
+  if cart is some(axle) {
+    Load { weight: axle.weight, x: axle.x }
+  } else {
+    Load { weight: 0, x: 0 }
+  }
+}
+
+// The turning effect about a joint of all the weight to its left.
+pub spec fn moment_at(design: Design, load: Load, joint: Int) -> Int {
+  x = joint * bay_width
+  own_moment(design, joint, x) + load.weight * max(x - load.x, 0)
+}
+
+// The line's height at a joint, times its scale.
+pub spec fn height_at(design: Design, load: Load, line: AnyLine, joint: Int) -> Int {
+  line.start + line.slope * joint - line.bend * moment_at(design, load, joint)
+}
+
+pub spec fn passes(design: Design, load: Load, line: AnyLine, joint: Int) -> Bool {
+  line.scale * low_edge(design, joint)
+    <= height_at(design, load, line, joint)
+    <= line.scale * high_edge(design, joint)
+}
+
+pub spec fn fits(design: Design, load: Load, line: AnyLine) -> Bool {
+  every joint in 0..=design.bays.size { passes(design, load, line, joint) }
+}
+
+// Rule 1.
+pub spec fn can_stand(design: Design, load: Load) -> Bool {
+  not has_gap(design) and any line: AnyLine { fits(design, load, line) }
+}
