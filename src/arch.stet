@@ -7,8 +7,8 @@ part arch_proof
 import ./design { Design }
 import ./gorge { bay_width }
 import ./plane { Point, Quad }
-import ./statics { Load, can_stand, has_gap, load_of }
-import ./thrust { AnyLine, Joint }
+import ./statics { Load, can_spare, can_stand, has_gap, is_best, load_of, traces }
+import ./thrust { Analysis, AnyLine, Joint, Line, Stray, exact }
 
 // The corners of a sloping block fall on quarters of a unit.
 const quarters = 4
@@ -120,8 +120,25 @@ pub fn open_joints(design: Design) -> List<Point> {
 }
 
 pub fn judge(design: Design, cart: Cart?) -> Verdict {
-  claim result.stands() == can_stand(design, load_of(cart))
+  spec load = load_of(cart)
+
+  // It stands if any line fits, and falls if none does.
+  claim result.stands() == can_stand(design, load)
   claim (result.outcome is :gaps(_)) == has_gap(design)
+
+  // The line that's shown is the best one, and is marked at just the joints where it escapes.
+  claim if not has_gap(design) {
+    any line: Line {
+      is_best(design, load, exact(line)) and traces(result.line, design, load, line)
+    }
+  }
+
+  // That much can be spared, and not 1% more.
+  claim if result.outcome is :stands(margin) {
+    0 <= margin <= 100
+      and can_spare(design, load, margin)
+      and not can_spare(design, load, margin + 1)
+  }
 
   var gaps = open_joints(design)
   for at, bay in design.bays {
@@ -138,9 +155,14 @@ pub fn judge(design: Design, cart: Cart?) -> Verdict {
     List.filled_by(joints.size, at => crossing(analysis.line, at, joints[at], contact(design, at)))
   if not gaps.is_empty() { return Verdict { outcome: :gaps(gaps), line } }
 
-  proof same_lines_fit(design, load_of(cart), joints)
+  proof same_lines_fit(design, load, joints)
+  proof line_is_best(design, load, joints, analysis)
+  prove traces(line, design, load, analysis.line)
   if analysis.stands() {
-    return Verdict { outcome: :stands(margin_of(analysis.stray)), line }
+    margin = margin_of(analysis.stray)
+    proof can_spare_up_to(design, load, joints, analysis, margin)
+    proof can_spare_up_to(design, load, joints, analysis, margin + 1)
+    return Verdict { outcome: :stands(margin), line }
   }
 
   pivots = analysis.hinges.map(hinge => {
@@ -169,9 +191,9 @@ fn joints_of(design: Design, cart: Cart?) -> List<Joint> {
 }
 
 // This rounds down.
-fn margin_of(stray: thrust.Stray) -> Int { Int(100 * (stray.room - stray.offset) / stray.room) }
+fn margin_of(stray: Stray) -> Int { Int(100 * (stray.room - stray.offset) / stray.room) }
 
-fn crossing(line: thrust.Line, at: Size, joint: Joint, shared: Face) -> Crossing {
+fn crossing(line: Line, at: Size, joint: Joint, shared: Face) -> Crossing {
   scaled = line.scaled_height(at, joint)
   height = F64(scaled) / F64(line.scale)
   is_inside =

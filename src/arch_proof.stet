@@ -15,3 +15,72 @@ proof fn same_lines_fit(design: Design, load: Load, joints: [Joint]) {
     thrust.fits(joints, line) == statics.fits(design, load, line)
   }
 }
+
+proof fn same_lines_stray(design: Design, load: Load, joints: [Joint]) {
+  require describes(joints, design, load)
+  claim every line: AnyLine, bound: Stray {
+    thrust.is_within(joints, line, bound)
+      == statics.keeps_within(design, load, line, bound.offset, bound.room)
+  }
+}
+
+// The analysis has the best line, and says how far that strays.
+spec fn is_solved(joints: [Joint], analysis: Analysis) -> Bool {
+  thrust.is_within(joints, exact(analysis.line), analysis.stray)
+    and every line: AnyLine, other: Stray {
+      if thrust.is_within(joints, line, other) {
+        analysis.stray.offset * other.room <= other.offset * analysis.stray.room
+      }
+    }
+}
+
+proof fn looser_at_joint(joint: Joint, at: Int, line: AnyLine, tight: Stray, loose: Stray) {
+  require thrust.is_near(line, at, joint, tight),
+    tight.offset * loose.room <= loose.offset * tight.room
+  claim thrust.is_near(line, at, joint, loose)
+}
+
+proof fn looser(joints: [Joint], line: AnyLine, tight: Stray, loose: Stray) {
+  require thrust.is_within(joints, line, tight),
+    tight.offset * loose.room <= loose.offset * tight.room
+  claim thrust.is_within(joints, line, loose)
+
+  prove every at, joint in joints { thrust.is_near(line, at, joint, loose) } by {
+    looser_at_joint(joint, at, line, tight, loose)
+  }
+}
+
+proof fn line_is_best(design: Design, load: Load, joints: [Joint], analysis: Analysis) {
+  require describes(joints, design, load), is_solved(joints, analysis)
+  claim is_best(design, load, exact(analysis.line))
+
+  same_lines_stray(design, load, joints)
+  prove every other: AnyLine, bound: Stray {
+    if thrust.is_within(joints, other, bound) {
+      thrust.is_within(joints, exact(analysis.line), bound)
+    }
+  } by {
+    looser(joints, exact(analysis.line), analysis.stray, bound)
+  }
+}
+
+proof fn can_spare_up_to(
+  design: Design,
+  load: Load,
+  joints: [Joint],
+  analysis: Analysis,
+  percent: Int,
+) {
+  require describes(joints, design, load), is_solved(joints, analysis), 0 <= percent <= 101
+  claim can_spare(design, load, percent)
+    == (analysis.stray.offset * 100 <= (100 - percent) * analysis.stray.room)
+
+  same_lines_stray(design, load, joints)
+  bound = Stray { offset: 100 - percent, room: 100 }
+  if analysis.stray.offset * 100 <= (100 - percent) * analysis.stray.room {
+    looser(joints, exact(analysis.line), analysis.stray, bound)
+    prove statics.keeps_within(design, load, exact(analysis.line), 100 - percent, 100)
+  } else {
+    prove every line: AnyLine { not thrust.is_within(joints, line, bound) }
+  }
+}

@@ -2,10 +2,10 @@
 //
 // It says again, from the blocks alone, what arch.stet works out. Don't share code between the two,
 // or one slip would change both. Heights are in quarters of a unit.
-import ./arch { Cart }
+import ./arch { Cart, Crossing }
 import ./design { Bay, Design }
 import ./gorge { bay_width }
-import ./thrust { AnyLine }
+import ./thrust { AnyLine, Line, Stray, exact }
 
 // A spec function needs a value even for a bay that isn't there.
 pub spec fn bay_at(design: Design, at: Int) -> Bay { design.bays.get(at) else Bay { base: 0 } }
@@ -95,4 +95,45 @@ pub spec fn fits(design: Design, load: Load, line: AnyLine) -> Bool {
 // Rule 1.
 pub spec fn can_stand(design: Design, load: Load) -> Bool {
   not has_gap(design) and any line: AnyLine { fits(design, load, line) }
+}
+
+// The line keeps within `share / whole` of the way from the middle of each joint to its edges.
+pub spec fn keeps_within(
+  design: Design,
+  load: Load,
+  line: AnyLine,
+  share: Int,
+  whole: Int,
+) -> Bool {
+  every joint in 0..=design.bays.size {
+    (low, high) = (low_edge(design, joint), high_edge(design, joint))
+    from_middle = 2 * height_at(design, load, line, joint) - line.scale * (low + high)
+    allowed = share * line.scale * (high - low)
+    -allowed <= from_middle * whole <= allowed
+  }
+}
+
+// Some line would still fit if every joint lost this much of its depth.
+pub spec fn can_spare(design: Design, load: Load, percent: Int) -> Bool {
+  any line: AnyLine { keeps_within(design, load, line, 100 - percent, 100) }
+}
+
+// Rule 2. No other line keeps nearer to the middle of the joints.
+pub spec fn is_best(design: Design, load: Load, line: AnyLine) -> Bool {
+  every other: AnyLine, bound: Stray {
+    if keeps_within(design, load, other, bound.offset, bound.room) {
+      keeps_within(design, load, line, bound.offset, bound.room)
+    }
+  }
+}
+
+// These are the places where the line meets the joints, with those where it escapes marked.
+pub spec fn traces(crossings: [Crossing], design: Design, load: Load, line: Line) -> Bool {
+  crossings.size == design.bays.size + 1 and every joint, crossing in crossings {
+    height = height_at(design, load, exact(line), joint)
+    crossing.escapes == not passes(design, load, exact(line), joint)
+      and identical(crossing.at.x, F64(joint * bay_width))
+      and i128.min_value() <= height <= i128.max_value()
+      and identical(crossing.at.y, F64(i128(height)) / F64(line.scale) / 4.0)
+  }
 }

@@ -73,7 +73,7 @@ pub fn analyze(joints: [Joint]) -> Analysis {
   }
 
   // The line strays no more than is reported, and no line strays less.
-  claim is_within(joints, exact(result.line), result.stray)
+  claim result.stray.offset >= 0 and is_within(joints, exact(result.line), result.stray)
   claim every line: AnyLine, other: Stray {
     if is_within(joints, line, other) {
       result.stray.offset * other.room <= other.offset * result.stray.room
