@@ -2,6 +2,7 @@
 import ./arch { Verdict }
 import ./design { Change, Design, Refusal }
 import ./gorges
+import ./statics { is_bridge }
 import ./trial { Trial }
 
 pub type Game {
@@ -14,6 +15,16 @@ pub type Game {
   pub is_help_open: Bool = false,
   pub readonly bridged: Set<Size> = Set(),  // levels
 }
+  // What's on trial is the design in this gorge.
+  claim @level < @designs.size
+  claim if @trial is some(current) { identical(current.design, @designs[@level]) }
+
+  // A gorge is only marked as bridged while its design is a bridge, and it then stays marked.
+  claim every pub method {
+    @bridged.has_all(old @bridged) and every level in @bridged {
+      (old @bridged).has(level) or (level == @level and is_bridge(@designs[level]))
+    }
+  }
 
 pub type Action =
   | left
@@ -24,7 +35,11 @@ pub type Action =
   | previous_gorge
   | next_gorge
 
-pub fn Game.new() -> Game { Game { designs: gorges.all.map(site => Design.new(site)) } }
+pub fn Game.new() -> Game {
+  claim result.bridged.is_empty()
+
+  Game { designs: gorges.all.map(site => Design.new(site)) }
+}
 
 pub fn Game.design(self) -> read Design { @designs[@level] }
 
@@ -70,6 +85,8 @@ fn Game.move_right(edit self) {
 
 // Laying moves on to the next bay, even past a block that's there, so one held key fills the span.
 fn Game.change(edit self, change: Change) {
+  proved require @trial is none
+
   @designs[@level].apply(@cursor, change) catch refusal {
     if refusal is not :already_laid {
       @refusal = refusal
@@ -85,13 +102,16 @@ fn Game.visit_next(edit self) {
 }
 
 fn Game.visit(edit self, level: Size) {
+  require level < @designs.size
+
   (@level, @cursor, @trial, @last_verdict) = (level, 0, none, none)
 }
 
 pub fn Game.tick(edit self) {
   // However the arch falls, the design is left alone.
   claim identical(@designs, old @designs) and @level == old @level and @cursor == old @cursor
+  claim if @is_standing() { @bridged.has(@level) }
 
-  if edit @trial is some(current) { current.tick(@designs[@level]) }
+  if edit @trial is some(current) { current.tick() }
   if @is_standing() { @bridged.add(@level) }
 }

@@ -46,7 +46,7 @@ fn paint_building(edit stage: Stage, state: Game) {
 
 fn paint_trial(edit stage: Stage, design: Design, current: Trial) {
   // Once the arch falls, a cart that was on it is part of the wreck.
-  is_wrecked = current.phase is :falling(_) | :fallen(_) and current.is_cart_on_arch(design)
+  is_wrecked = current.phase is :falling(_) | :fallen(_) and current.is_cart_on_arch()
   if current.cart is some(cart) and not is_wrecked {
     wagon.paint(edit stage, road.pose_at(design, cart.x))
   }

@@ -137,3 +137,25 @@ pub spec fn traces(crossings: [Crossing], design: Design, load: Load, line: Line
       and identical(crossing.at.y, F64(i128(height)) / F64(line.scale) / 4.0)
   }
 }
+
+// The arch holds a cart of this weight at each step from `first` to `last`.
+pub spec fn holds_steps(design: Design, weight: Int, first: Int, last: Int) -> Bool {
+  every x in first..=last { can_stand(design, Load { weight, x }) }
+}
+
+// Rule 6. The arch stands by itself, and holds the gorge's cart all the way from bank to bank.
+pub spec fn is_bridge(design: Design) -> Bool {
+  can_stand(design, load_of(none))
+    and if design.gorge.cart is some(weight) {
+      holds_steps(design, weight, 0, design.bays.size * bay_width)
+    }
+}
+
+pub proof fn far_bank_is_no_load(design: Design, load: Load) {
+  require load.weight == 0 or load.x >= design.bays.size * bay_width
+  claim can_stand(design, load) == can_stand(design, load_of(none))
+
+  prove every line: AnyLine {
+    fits(design, load, line) == fits(design, load_of(none), line)
+  }
+}

@@ -1,7 +1,9 @@
-// What happens once the scaffolding is pulled, one tick at a time. It only reads the design.
+// What happens once the scaffolding is pulled, one tick at a time. It has its own copy of the
+// design.
 import ./arch { Cart, Verdict }
 import ./design { Design }
 import ./road
+import ./statics { can_stand, holds_steps, is_bridge, load_of }
 import ./wreck { Wreck }
 
 pub const striking_ticks = 30
@@ -17,25 +19,43 @@ pub type Phase =
   | fallen(Wreck)
 
 pub type Trial {
+  pub readonly design: Design,
   pub readonly cart: Cart?,
   pub readonly verdict: Verdict,         // with the cart where it is now
   pub readonly least_margin: Int = 100,  // of the verdicts so far
   pub readonly phase: Phase = :striking,
   pub readonly age: Size = 0,  // ticks since this phase began
 }
+  // The verdict is never out of date.
+  claim identical(@verdict, arch.judge(@design, @cart))
+  claim @verdict.stands() == can_stand(@design, load_of(@cart))
 
-pub fn Trial.new(design: Design) -> Trial {
+  // The cart is the gorge's own, and the arch has held it at every step before this one.
+  claim @cart?.weight == @design.gorge.cart
+  claim if @cart is some(cart) { holds_steps(@design, cart.weight, -road.run_up, cart.x - 1) }
+
+  // It's only left standing if it's a bridge, and only falls if no line fits.
+  claim if @phase is :standing { is_bridge(@design) }
+  claim if @phase is :straining | :falling(_) | :fallen(_) {
+    not can_stand(@design, load_of(@cart))
+  }
+
+  claim every pub method { identical(@design, old @design) }
+
+pub fn Trial.new(take design: Design) -> Trial {
+  claim identical(result.design, design)
+
   cart = design.gorge.cart.map(weight => Cart { weight, x: -road.run_up })
-  Trial { cart, verdict: arch.judge(design, cart) }
+  Trial { cart, verdict: arch.judge(design, cart), design }
 }
 
-pub fn Trial.tick(edit self, design: Design) {
+pub fn Trial.tick(edit self) {
   @age += 1
   match edit @phase {
-    :striking => if @age >= striking_ticks { @go_on(design) }
-    :crossing => if @age >= ticks_per_cart_step { @go_on(design) }
+    :striking => if @age >= striking_ticks { @go_on() }
+    :crossing => if @age >= ticks_per_cart_step { @go_on() }
     :straining => if @age >= straining_ticks {
-      @begin(:falling(Wreck.new(design, @verdict.outcome, @cart)))
+      @begin(:falling(Wreck.new(@design, @verdict.outcome, @cart)))
     }
     :falling(ruin) => {
       ruin.tick()
@@ -47,20 +67,26 @@ pub fn Trial.tick(edit self, design: Design) {
 
 // Acts on the latest verdict. The cart's steps land on every joint, and a cart between two joints
 // is a blend of a cart at each, so an arch that holds at every step holds all the way.
-fn Trial.go_on(edit self, design: Design) {
+fn Trial.go_on(edit self) {
   :stands(margin) = @verdict.outcome else return @begin(:straining)
   @least_margin = min(@least_margin, margin)
-  if @cart is some(cart) and cart.x < design.gorge.span() + road.run_up {
+  if @cart is some(cart) and cart.x < @design.gorge.span() + road.run_up {
     @cart = Cart { ..cart, x: cart.x + 1 }
-    @verdict = arch.judge(design, @cart)
+    @verdict = arch.judge(@design, @cart)
     @begin(:crossing)
   } else {
+    proof statics.far_bank_is_no_load(@design, load_of(@cart))
     @begin(:standing)
   }
 }
 
-fn Trial.begin(edit self, take phase: Phase) { (@phase, @age) = (phase, 0) }
+fn Trial.begin(edit self, take phase: Phase) {
+  proved require if phase is :standing { is_bridge(@design) }
+  proved require if phase is :straining | :falling(_) | :fallen(_) {
+    not can_stand(@design, load_of(@cart))
+  }
 
-pub fn Trial.is_cart_on_arch(self, design: Design) -> Bool {
-  @cart is some(cart) and cart.is_on_arch(design)
+  (@phase, @age) = (phase, 0)
 }
+
+pub fn Trial.is_cart_on_arch(self) -> Bool { @cart is some(cart) and cart.is_on_arch(@design) }

@@ -95,13 +95,13 @@ fn trial_status(state: Game, current: Trial) -> (Text, Style) {
     :gaps(_) =>
       ("No line of thrust can cross the gap at X, so nothing holds the arch up.", bad_news)
     :hinges(_) if current.phase is :falling(_) => ("It hinges open…", bad_news)
-    :hinges(_) if current.phase is :fallen(_) and current.is_cart_on_arch(state.design()) => {
+    :hinges(_) if current.phase is :fallen(_) and current.is_cart_on_arch() => {
       ("The cart pushed the line out. Try more weight, more depth or a flatter arch.", bad_news)
     }
     :hinges(_) if current.phase is :fallen(_) => {
       ("The best line escaped. Raise the arch at ▲, and lower it or add weight at ▼.", bad_news)
     }
-    :hinges(_) if current.is_cart_on_arch(state.design()) => {
+    :hinges(_) if current.is_cart_on_arch() => {
       ("The cart is too much for it! Even the best line escapes, at ▲ and ▼.", bad_news)
     }
     :hinges(_) => ("No line of thrust fits! Even the best one escapes, at ▲ and ▼.", bad_news)
