@@ -2,6 +2,8 @@
 //
 // It says again, from the blocks alone, what arch.stet works out. Don't share code between the two,
 // or one slip would change both. Heights are in quarters of a unit.
+part statics_proof
+
 import ./arch { Cart, Crossing }
 import ./design { Bay, Design }
 import ./gorge { bay_width }
@@ -60,8 +62,8 @@ pub spec fn own_moment(design: Design, count: Int, x: Int) -> Int {
     + (bay.depth + bay.ballast) * (x - count * bay_width + bay_width / 2)
 }
 
-// A weight that bears on one point.
-pub spec data Load { weight: Int, x: Int }
+// A weight that bears on one point, `x / per` units from the left cliff.
+pub spec data Load { weight: Int, x: Int, per: Int = 1 } where per > 0
 
 pub spec fn load_of(cart: Cart?) -> Load {
   if cart is some(axle) {
@@ -71,10 +73,10 @@ pub spec fn load_of(cart: Cart?) -> Load {
   }
 }
 
-// The turning effect about a joint of all the weight to its left.
+// The turning effect about a joint of all the weight to its left, times `load.per`.
 pub spec fn moment_at(design: Design, load: Load, joint: Int) -> Int {
   x = joint * bay_width
-  own_moment(design, joint, x) + load.weight * max(x - load.x, 0)
+  load.per * own_moment(design, joint, x) + load.weight * max(load.per * x - load.x, 0)
 }
 
 // The line's height at a joint, times its scale.
@@ -143,19 +145,12 @@ pub spec fn holds_steps(design: Design, weight: Int, first: Int, last: Int) -> B
   every x in first..=last { can_stand(design, Load { weight, x }) }
 }
 
-// Rule 6. The arch stands by itself, and holds the gorge's cart all the way from bank to bank.
+// Rule 6. The arch stands by itself, and holds the gorge's cart wherever that is between the banks.
 pub spec fn is_bridge(design: Design) -> Bool {
-  can_stand(design, load_of(none))
-    and if design.gorge.cart is some(weight) {
-      holds_steps(design, weight, 0, design.bays.size * bay_width)
+  can_stand(design, load_of(none)) and every load: Load {
+    is_the_cart = design.gorge.cart is some(weight) and load.weight == weight
+    if is_the_cart and 0 <= load.x <= design.bays.size * bay_width * load.per {
+      can_stand(design, load)
     }
-}
-
-pub proof fn far_bank_is_no_load(design: Design, load: Load) {
-  require load.weight == 0 or load.x >= design.bays.size * bay_width
-  claim can_stand(design, load) == can_stand(design, load_of(none))
-
-  prove every line: AnyLine {
-    fits(design, load, line) == fits(design, load_of(none), line)
   }
 }

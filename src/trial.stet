@@ -65,8 +65,7 @@ pub fn Trial.tick(edit self) {
   }
 }
 
-// Acts on the latest verdict. The cart's steps land on every joint, and a cart between two joints
-// is a blend of a cart at each, so an arch that holds at every step holds all the way.
+// Acts on the latest verdict. An arch that holds the cart at every step holds it in between too.
 fn Trial.go_on(edit self) {
   :stands(margin) = @verdict.outcome else return @begin(:straining)
   @least_margin = min(@least_margin, margin)
@@ -75,7 +74,7 @@ fn Trial.go_on(edit self) {
     @verdict = arch.judge(@design, @cart)
     @begin(:crossing)
   } else {
-    proof statics.far_bank_is_no_load(@design, load_of(@cart))
+    proof statics.steps_make_a_bridge(@design, @cart)
     @begin(:standing)
   }
 }
