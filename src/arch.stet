@@ -176,9 +176,12 @@ pub fn judge(design: Design, cart: Cart?) -> Verdict {
 
 // No line can cross an open joint, but the one that's shown is aimed through the opening.
 fn joints_of(design: Design, cart: Cart?) -> List<Joint> {
-  claim result.size == design.bays.size + 1
+  proved require design.bays.all(bay => bay.depth > 0)
+
+  claim result.size == design.bays.size + 1 and thrust.is_loaded(result)
   claim if not has_gap(design) { describes(result, design, load_of(cart)) }
 
+  proof blocks_weigh_something(design, load_of(cart))
   List.filled_by(design.bays.size + 1, joint => {
     Face { low, high } = contact(design, joint)
     moment = moment(design, cart, joint)

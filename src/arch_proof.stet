@@ -84,3 +84,29 @@ proof fn can_spare_up_to(
     prove every line: AnyLine { not thrust.is_within(joints, line, bound) }
   }
 }
+
+// The same weights, about three points that are a bay apart.
+proof fn own_moment_is_straight(design: Design, count: Int, x: Int) {
+  claim statics.own_moment(design, count, x - bay_width)
+      + statics.own_moment(design, count, x + bay_width)
+    == 2 * statics.own_moment(design, count, x)
+
+  if count > 0 { own_moment_is_straight(design, count - 1, x) }
+}
+
+proof fn blocks_weigh_something(design: Design, load: Load) {
+  require design.bays.all(bay => bay.depth > 0), load.weight >= 0, load.per == 1
+  claim every joint in 1..design.bays.size {
+    statics.moment_at(design, load, joint - 1) + statics.moment_at(design, load, joint + 1)
+      > 2 * statics.moment_at(design, load, joint)
+  } by {
+    x = joint * bay_width
+    own_moment_is_straight(design, joint - 1, x)
+    prove statics.own_moment(design, joint - 1, x - bay_width)
+        + statics.own_moment(design, joint + 1, x + bay_width)
+      > 2 * statics.own_moment(design, joint, x)
+    prove load.weight
+        * (max(x - bay_width - load.x, 0) + max(x + bay_width - load.x, 0) - 2 * max(x - load.x, 0))
+      >= 0
+  }
+}

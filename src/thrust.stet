@@ -3,7 +3,7 @@
 // The stone can't be crushed and can't slide, so an arch stands exactly when some line of thrust
 // passes through every joint. All of the arithmetic is exact, so a line that just grazes an edge is
 // never misjudged.
-part thrust_proof
+part thrust_proof, thrust_search_proof
 
 // Where two stones touch. `moment` is the turning effect, about this joint, of all of the weight to
 // its left.
@@ -61,10 +61,24 @@ pub spec fn is_within(joints: [Joint], line: AnyLine, stray: Stray) -> Bool {
   every at, joint in joints { is_near(line, at, joint, stray) }
 }
 
-// There have to be at least four joints, and every block between two of them has to weigh
-// something.
+// There's weight between the two neighbors of every joint.
+pub spec fn is_loaded(joints: [Joint]) -> Bool {
+  every at in 1..joints.size - 1 {
+    joints[at - 1].moment + joints[at + 1].moment > 2 * joints[at].moment
+  }
+}
+
+// The hinges are in order from left to right, and pivot on each edge in turn.
+pub spec fn alternates(hinges: [Hinge]) -> Bool {
+  every at in 1..hinges.size {
+    (before, after) = (hinges[at - 1], hinges[at])
+    before.joint < after.joint and (before.turn < 0 < after.turn or after.turn < 0 < before.turn)
+  }
+}
+
 pub fn analyze(joints: [Joint]) -> Analysis {
   require joints.size >= 4
+  proved require is_loaded(joints)
 
   // If it stands then its line fits, and if it doesn't then no line does.
   claim if result.stands() { fits(joints, exact(result.line)) }
@@ -82,6 +96,8 @@ pub fn analyze(joints: [Joint]) -> Analysis {
 
   hinges = weakest_mechanism(joints)
   stray = forced_stray(joints, hinges)
+  prove is_worst(joints, stray)
+  proof worst_is_not_negative(joints, stray)
   line = line_through(joints, hinges, stray)
   if not is_mechanism(joints, hinges) { panic("the hinges can't move") }
   if not stays_within(joints, line, stray) { panic("the line isn't the best one") }
@@ -102,13 +118,30 @@ pub fn analyze(joints: [Joint]) -> Analysis {
 // Every way for the arch to move forces all lines to stray by some amount, and the best line strays
 // by the largest of those. There are only a few thousand ways, so this tries them all.
 fn weakest_mechanism(joints: [Joint]) -> List<Hinge> {
-  var weakest = sagging(0, 1, 2)
+  proved require joints.size >= 4 and is_loaded(joints)
+
+  claim is_candidate(joints, result)
+  claim any worst: Stray { is_forced(joints, result, worst) and is_worst(joints, worst) }
+
+  var weakest = sagging(joints, 0, 1, 2)
   var worst = forced_stray(joints, weakest)
   for a in 0..joints.size {
+    invariant is_candidate(joints, weakest) and is_forced(joints, weakest, worst)
+    invariant is_worst_before(joints, worst, a, 0, 0, 0)
+
     for b in a + 1..joints.size {
+      invariant is_candidate(joints, weakest) and is_forced(joints, weakest, worst)
+      invariant is_worst_before(joints, worst, a, b, 0, 0)
+
       for c in b + 1..joints.size {
-        keep_weaker(joints, sagging(a, b, c), edit weakest, edit worst)
+        invariant is_candidate(joints, weakest) and is_forced(joints, weakest, worst)
+        invariant is_worst_before(joints, worst, a, b, c, 0)
+
+        keep_weaker(joints, sagging(joints, a, b, c), edit weakest, edit worst)
         for d in c + 1..joints.size {
+          invariant is_candidate(joints, weakest) and is_forced(joints, weakest, worst)
+          invariant is_worst_before(joints, worst, a, b, c, d)
+
           keep_weaker(joints, swaying(joints, a, b, c, d), edit weakest, edit worst)
         }
       }
@@ -119,30 +152,75 @@ fn weakest_mechanism(joints: [Joint]) -> List<Hinge> {
 }
 
 fn keep_weaker(joints: [Joint], hinges: [Hinge], edit weakest: List<Hinge>, edit worst: Stray) {
+  proved require is_candidate(joints, hinges)
+  proved require is_candidate(joints, weakest) and is_forced(joints, weakest, worst)
+
+  claim is_candidate(joints, weakest) and is_forced(joints, weakest, worst)
+  claim is_at_most(ratio_of(joints, hinges), worst)
+  claim every other: Ratio {
+    if is_at_most(other, old worst) { is_at_most(other, worst) }
+  }
+
   stray = forced_stray(joints, hinges)
-  if stray.offset * worst.room > worst.offset * stray.room { (weakest, worst) = (hinges, stray) }
+  if stray.offset * worst.room > worst.offset * stray.room {
+    prove every other: Ratio {
+      if is_at_most(other, worst) { is_at_most(other, stray) }
+    } by {
+      at_most_is_transitive(other, worst, stray)
+    }
+
+    (weakest, worst) = (hinges, stray)
+  }
 }
 
 // Three hinges, with the middle one dropping between the others.
-fn sagging(a: Size, b: Size, c: Size) -> List<Hinge> {
-  [
+fn sagging(joints: [Joint], a: Size, b: Size, c: Size) -> List<Hinge> {
+  proved require is_loaded(joints) and a < b < c < joints.size
+
+  claim is_candidate(joints, result) and ratio_of(joints, result) == forced_by(joints, a, b, c, c)
+
+  hinges: List<Hinge> = [
     Hinge { joint: a, turn: c - b },
     Hinge { joint: b, turn: a - c },
     Hinge { joint: c, turn: b - a },
   ]
+  proof totals(joints, hinges)
+  proof sag_is_positive(joints, a, b, c)
+  prove total_work(joints, hinges) == sag_of(joints, a, b, c)
+  hinges
 }
 
 // Four hinges on alternate edges, with one side of the arch dropping as the other is pushed up.
 // Of the two ways to sway, this is the one that forces lines to stray.
 fn swaying(joints: [Joint], a: Size, b: Size, c: Size, d: Size) -> [Hinge; 4] {
+  proved require is_loaded(joints) and a < b < c < d < joints.size
+
+  claim is_candidate(joints, result) and ratio_of(joints, result) == forced_by(joints, a, b, c, d)
+
+  proof sags_are_positive(joints, a, b, c, d)
   var hinges = [
     Hinge { joint: a, turn: sag(joints, b, c, d) },
     Hinge { joint: b, turn: -sag(joints, a, c, d) },
     Hinge { joint: c, turn: sag(joints, a, b, d) },
     Hinge { joint: d, turn: -sag(joints, a, b, c) },
   ]
+  proof totals(joints, hinges)
+  prove total_rotation(hinges) == 0 and total_drop(hinges) == 0 and total_work(joints, hinges) == 0
+  prove total_offset(joints, hinges) == sway_offset(joints, a, b, c, d)
+  prove total_room(joints, hinges) == forced_by_sway(joints, a, b, c, d).room
   if forced_stray(joints, hinges).offset < 0 {
+    spec before = hinges
     for edit hinge in hinges { hinge.turn = -hinge.turn }
+    prove every at in 0..4 {
+      hinges[at].joint == before[at].joint and hinges[at].turn == -before[at].turn
+    }
+
+    proof totals(joints, hinges)
+    prove total_rotation(hinges) == 0
+      and total_drop(hinges) == 0
+      and total_work(joints, hinges) == 0
+    prove total_offset(joints, hinges) == -sway_offset(joints, a, b, c, d)
+    prove total_room(joints, hinges) == forced_by_sway(joints, a, b, c, d).room
   }
 
   hinges
@@ -150,12 +228,14 @@ fn swaying(joints: [Joint], a: Size, b: Size, c: Size, d: Size) -> [Hinge; 4] {
 
 // How sharply the weight between joints a and c bends a line at b. It's positive if there is any.
 fn sag(joints: [Joint], a: Size, b: Size, c: Size) -> Int {
+  claim result == sag_of(joints, a, b, c)
+
   (b - a) * (joints[c].moment - joints[b].moment) - (c - b) * (joints[b].moment - joints[a].moment)
 }
 
 // The least that any line can stray at these hinges.
 fn forced_stray(joints: [Joint], hinges: [Hinge]) -> Stray {
-  claim result.offset == total_offset(joints, hinges) and result.room == total_room(joints, hinges)
+  claim is_forced(joints, hinges, result)
 
   var offset: i128 = 0, room: i128 = 0
   for hinge in hinges {

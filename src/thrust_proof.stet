@@ -26,6 +26,10 @@ spec fn total_room(joints: [Joint], hinges: [Hinge]) -> Int {
   hinges.sum(hinge => room_at(joint_at(joints, hinge), hinge.turn))
 }
 
+spec fn is_forced(joints: [Joint], hinges: [Hinge], stray: Stray) -> Bool {
+  stray.offset == total_offset(joints, hinges) and stray.room == total_room(joints, hinges)
+}
+
 spec fn total_height(joints: [Joint], hinges: [Hinge], line: AnyLine) -> Int {
   hinges.sum(hinge => hinge.turn * height_of(line, hinge.joint, joint_at(joints, hinge)))
 }
