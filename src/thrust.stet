@@ -3,7 +3,7 @@
 // The stone can't be crushed and can't slide, so an arch stands exactly when some line of thrust
 // passes through every joint. All of the arithmetic is exact, so a line that just grazes an edge is
 // never misjudged.
-part thrust_proof, thrust_search_proof
+part thrust_proof, thrust_search_proof, thrust_line_proof
 
 // Where two stones touch. `moment` is the turning effect, about this joint, of all of the weight to
 // its left.
@@ -61,6 +61,14 @@ pub spec fn is_within(joints: [Joint], line: AnyLine, stray: Stray) -> Bool {
   every at, joint in joints { is_near(line, at, joint, stray) }
 }
 
+// At a hinge, the line strays by just `stray`, toward the edge that the hinge pivots on.
+pub spec fn touches(joints: [Joint], line: AnyLine, hinge: Hinge, stray: Stray) -> Bool {
+  joint = joints.get(hinge.joint) else return false
+  from_middle = 2 * height_of(line, hinge.joint, joint) - line.scale * (joint.low + joint.high)
+  allowed = stray.offset * line.scale * (joint.high - joint.low)
+  from_middle * stray.room == if hinge.turn > 0 { -allowed } else { allowed }
+}
+
 // There's weight between the two neighbors of every joint.
 pub spec fn is_loaded(joints: [Joint]) -> Bool {
   every at in 1..joints.size - 1 {
@@ -93,6 +101,10 @@ pub fn analyze(joints: [Joint]) -> Analysis {
       result.stray.offset * other.room <= other.offset * result.stray.room
     }
   }
+
+  // It strays that far at each of the hinges.
+  claim 3 <= result.hinges.size <= 4 and alternates(result.hinges)
+  claim every hinge in result.hinges { touches(joints, exact(result.line), hinge, result.stray) }
 
   hinges = weakest_mechanism(joints)
   stray = forced_stray(joints, hinges)
@@ -249,6 +261,11 @@ fn forced_stray(joints: [Joint], hinges: [Hinge]) -> Stray {
 
 // The line that strays by exactly `stray` at each hinge, toward the edge that it pivots on.
 fn line_through(joints: [Joint], hinges: [Hinge], stray: Stray) -> Line {
+  proved require joints.size >= 4 and is_weakest(joints, hinges, stray)
+
+  claim every hinge in hinges { touches(joints, exact(result), hinge, stray) }
+  claim is_within(joints, exact(result), stray)
+
   // These are multiplied by 2 * stray.room.
   heights = hinges.map(hinge => {
     joint = joints[hinge.joint]
@@ -259,20 +276,32 @@ fn line_through(joints: [Joint], hinges: [Hinge], stray: Stray) -> Line {
   (a, b, c) = (hinges[0].joint, hinges[1].joint, hinges[2].joint)
   bend = (heights[1] - heights[0]) * (c - b) - (heights[2] - heights[1]) * (b - a)
   sharpness = i128(sag(joints, a, b, c))
-  rise = (heights[1] - heights[0]) * sharpness + bend * (joints[b].moment - joints[a].moment)
-  slope = rise / (b - a)  // This divides exactly.
+  slope = (heights[1] - heights[0]) * (joints[c].moment - joints[b].moment)
+    - (heights[2] - heights[1]) * (joints[b].moment - joints[a].moment)
   start = heights[0] * sharpness - slope * a + bend * joints[a].moment
-  Line { start, slope, bend, scale: 2 * stray.room * sharpness }
+  prove every at in 0..3 { heights[at] == aim(joints, hinges[at], stray) }
+  proof sag_is_positive(joints, a, b, c)
+  proof aims_never_hang(joints, hinges, stray)
+  prove bend == -aim_kink(joints, hinges[0], hinges[1], hinges[2], stray)
+  line = Line { start, slope, bend, scale: 2 * stray.room * sharpness }
+  prove hits(joints, exact(line), hinges[0], stray, sharpness)
+  prove hits(joints, exact(line), hinges[1], stray, sharpness)
+  prove hits(joints, exact(line), hinges[2], stray, sharpness)
+  proof every_hinge_is_touched(joints, hinges, exact(line), stray, sharpness)
+  proof worst_is_not_negative(joints, stray)
+  proof strays_no_further(joints, hinges, exact(line), stray)
+  line
 }
 
 // Whether the arch can turn at these hinges while both banks stay still, without lifting its
 // weight.
 fn is_mechanism(joints: [Joint], hinges: [Hinge]) -> Bool {
-  claim if result { can_move(joints, hinges) }
+  claim result == can_move(joints, hinges)
 
   var rotation = 0, drop = 0, work = 0
   for at, hinge in hinges {
     invariant hinges[..at].all(done => done.joint < joints.size)
+    invariant rotation == total_rotation(hinges[..at]) and drop == total_drop(hinges[..at])
     invariant work == total_work(joints, hinges[..at])
 
     rotation += hinge.turn
@@ -284,7 +313,7 @@ fn is_mechanism(joints: [Joint], hinges: [Hinge]) -> Bool {
 }
 
 fn stays_within(joints: [Joint], line: Line, stray: Stray) -> Bool {
-  claim if result { is_within(joints, exact(line), stray) }
+  claim result == is_within(joints, exact(line), stray)
 
   for at, joint in joints {
     from_middle = 2 * line.scaled_height(at, joint) - line.scale * (joint.low + joint.high)

@@ -1,6 +1,5 @@
-// Why the search always finds the best line. The line is aimed through the hinges of the mechanism
-// that forces the most stray. If it strayed further at some other joint, that joint could take the
-// place of a hinge, which would make a mechanism that forces more.
+// Why the search ends with hinges that can move, and that force at least as much stray as any
+// other three or four.
 part of thrust
 
 spec fn nth(joints: [Joint], at: Int) -> Joint {
@@ -130,7 +129,18 @@ spec fn is_worst_before(joints: [Joint], worst: Stray, a: Int, b: Int, c: Int, d
 }
 
 spec fn is_worst(joints: [Joint], worst: Stray) -> Bool {
+  opaque
   is_worst_before(joints, worst, joints.size, 0, 0, 0)
+}
+
+proof fn none_is_worse(joints: [Joint], worst: Stray, a: Int, b: Int, c: Int, d: Int) {
+  require is_worst(joints, worst), 0 <= a < b < c <= d < joints.size
+  claim is_at_most(
+    if c == d { forced_by_sag(joints, a, b, c) } else { forced_by_sway(joints, a, b, c, d) },
+    worst,
+  )
+
+  prove is_at_most(forced_by(joints, a, b, c, d), worst)
 }
 
 proof fn at_most_is_transitive(ratio: Ratio, middle: Stray, most: Stray) {
@@ -183,6 +193,5 @@ proof fn worst_is_not_negative(joints: [Joint], worst: Stray) {
   require joints.size >= 4, is_worst(joints, worst)
   claim worst.offset >= 0
 
-  ratio = forced_by(joints, 0, 1, 2, 3)
-  prove is_at_most(ratio, worst) and ratio.offset >= 0
+  none_is_worse(joints, worst, 0, 1, 2, 3)
 }
