@@ -8,7 +8,7 @@ import ./design { Design }
 import ./gorge { bay_width }
 import ./plane { Point, Quad }
 import ./statics { Load, can_spare, can_stand, has_gap, is_best, load_of, traces }
-import ./thrust { Analysis, AnyLine, Joint, Line, Stray, exact }
+import ./thrust { Analysis, AnyLine, Hinge, Joint, Line, Stray, exact }
 
 // The corners of a sloping block fall on quarters of a unit.
 const quarters = 4
@@ -126,10 +126,17 @@ pub fn judge(design: Design, cart: Cart?) -> Verdict {
   claim result.stands() == can_stand(design, load)
   claim (result.outcome is :gaps(_)) == has_gap(design)
 
-  // The line that's shown is the best one, and is marked at just the joints where it escapes.
+  // The line that's shown is the best one, and is marked at just the joints where it escapes. At
+  // each pivot, it escapes past the edge that the pivot is on.
   claim if not has_gap(design) {
     any line: Line {
-      is_best(design, load, exact(line)) and traces(result.line, design, load, line)
+      is_best(design, load, exact(line))
+        and traces(result.line, design, load, line)
+        and if result.outcome is :hinges(pivots) {
+          3 <= pivots.size <= 4 and every pivot in pivots {
+            statics.escapes(design, load, exact(line), pivot.joint, pivot.is_on_top)
+          }
+        }
     }
   }
 
@@ -165,6 +172,8 @@ pub fn judge(design: Design, cart: Cart?) -> Verdict {
     return Verdict { outcome: :stands(margin), line }
   }
 
+  proof escapes_at_hinges(design, load, joints, analysis)
+  prove every hinge in analysis.hinges { hinge.turn != 0 }
   pivots = analysis.hinges.map(hinge => {
     is_on_top = hinge.turn < 0
     edge = if is_on_top { joints[hinge.joint].high } else { joints[hinge.joint].low }

@@ -110,3 +110,32 @@ proof fn blocks_weigh_something(design: Design, load: Load) {
       >= 0
   }
 }
+
+proof fn escapes_at_hinge(joints: [Joint], line: AnyLine, hinge: Hinge, stray: Stray) {
+  require thrust.touches(joints, line, hinge, stray), stray.offset > stray.room
+
+  spec joint = joints[hinge.joint]
+  spec height = thrust.height_of(line, hinge.joint, joint)
+  claim if hinge.turn > 0 {
+    height < line.scale * joint.low
+  } else {
+    height > line.scale * joint.high
+  }
+
+  depth = line.scale * (joint.high - joint.low)
+  prove depth > 0
+  prove stray.offset * depth > stray.room * depth
+}
+
+proof fn escapes_at_hinges(design: Design, load: Load, joints: [Joint], analysis: Analysis) {
+  require describes(joints, design, load), analysis.stray.offset > analysis.stray.room
+  require every hinge in analysis.hinges {
+    thrust.touches(joints, exact(analysis.line), hinge, analysis.stray)
+  }
+
+  claim every hinge in analysis.hinges {
+    statics.escapes(design, load, exact(analysis.line), hinge.joint, hinge.turn <= 0)
+  } by {
+    escapes_at_hinge(joints, exact(analysis.line), hinge, analysis.stray)
+  }
+}

@@ -140,6 +140,23 @@ pub spec fn traces(crossings: [Crossing], design: Design, load: Load, line: Line
   }
 }
 
+// The line passes over the top of this joint, or else under it.
+pub spec fn escapes(
+  design: Design,
+  load: Load,
+  line: AnyLine,
+  joint: Int,
+  is_on_top: Bool,
+) -> Bool {
+  height = height_at(design, load, line, joint)
+  0 <= joint <= design.bays.size
+    and if is_on_top {
+      height > line.scale * high_edge(design, joint)
+    } else {
+      height < line.scale * low_edge(design, joint)
+    }
+}
+
 // The arch holds a cart of this weight at each step from `first` to `last`.
 pub spec fn holds_steps(design: Design, weight: Int, first: Int, last: Int) -> Bool {
   every x in first..=last { can_stand(design, Load { weight, x }) }

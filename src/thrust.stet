@@ -66,7 +66,7 @@ pub spec fn touches(joints: [Joint], line: AnyLine, hinge: Hinge, stray: Stray) 
   joint = joints.get(hinge.joint) else return false
   from_middle = 2 * height_of(line, hinge.joint, joint) - line.scale * (joint.low + joint.high)
   allowed = stray.offset * line.scale * (joint.high - joint.low)
-  from_middle * stray.room == if hinge.turn > 0 { -allowed } else { allowed }
+  hinge.turn != 0 and from_middle * stray.room == if hinge.turn > 0 { -allowed } else { allowed }
 }
 
 // There's weight between the two neighbors of every joint.
