@@ -5,8 +5,9 @@
 part arch_proof
 
 import ./design { Design }
-import ./gorge { bay_width }
+import ./gorge { CartWeight, bay_width, ceiling, lowest_base, max_bays }
 import ./plane { Point, Quad }
+import ./road
 import ./statics { Load, can_spare, can_stand, has_gap, is_best, load_of, traces }
 import ./thrust { Analysis, AnyLine, Hinge, Joint, Line, Stray, exact }
 
@@ -14,7 +15,7 @@ import ./thrust { Analysis, AnyLine, Hinge, Joint, Line, Stray, exact }
 const quarters = 4
 
 // `x` is where the cart's one axle is. It may be on either bank.
-pub data Cart { weight: Size, x: Int }
+pub data Cart { weight: CartWeight, x: Int } where x >= -road.run_up
 
 pub fn Cart.is_on_arch(self, design: Design) -> Bool { 0 < @x < design.gorge.span() }
 
@@ -56,6 +57,8 @@ fn face(design: Design, at: Size, side: Int) -> Face {
 fn contact(design: Design, joint: Size) -> Face {
   require joint <= design.bays.size
 
+  claim never panics
+  claim -64 <= result.low <= 208 and -64 <= result.high <= 208
   claim result.low == statics.low_edge(design, joint)
     and result.high == statics.high_edge(design, joint)
 
@@ -73,13 +76,17 @@ fn against_cliff(stone: Face, bank: Int) -> Face {
   Face { low: stone.low, high: min(stone.high, quarters * bank) }
 }
 
-fn moment(design: Design, cart: Cart?, joint: Size) -> Int {
+fn moment(design: Design, cart: Cart?, joint: Size) -> thrust.Turning {
+  proved require joint <= design.bays.size
+
+  claim never panics
   claim result == statics.moment_at(design, load_of(cart), joint)
 
   x = joint * bay_width
   var total = 0
   for at, bay in design.bays[..joint] {
     invariant total == statics.own_moment(design, at, x)
+    invariant 0 <= total <= at * (ceiling - lowest_base) * max_bays * bay_width
 
     total += (bay.depth + bay.ballast) * (x - at * bay_width - bay_width / 2)
   }
@@ -121,6 +128,9 @@ pub fn open_joints(design: Design) -> List<Point> {
 
 pub fn judge(design: Design, cart: Cart?) -> Verdict {
   spec load = load_of(cart)
+
+  // There's always a verdict. In particular, the solver's own check never fails.
+  claim never panics
 
   // It stands if any line fits, and falls if none does.
   claim result.stands() == can_stand(design, load)
@@ -187,6 +197,7 @@ pub fn judge(design: Design, cart: Cart?) -> Verdict {
 fn joints_of(design: Design, cart: Cart?) -> List<Joint> {
   proved require design.bays.all(bay => bay.depth > 0)
 
+  claim never panics
   claim result.size == design.bays.size + 1 and thrust.is_loaded(result)
   claim if not has_gap(design) { describes(result, design, load_of(cart)) }
 

@@ -155,10 +155,7 @@ test "the verdict agrees with a second method on thick, jagged and sagging arche
     design.apply(rng.below(design.bays.size), change) catch _ {}
   }
 
-  check_verdict(design, Cart {
-    weight: Size(rng.below(200)),
-    x: rng.below(design.gorge.span() + 1),
-  })
+  check_verdict(design, Cart { weight: rng.below(200), x: rng.below(design.gorge.span() + 1) })
 }
 
 // These are full of ties: straight rows, mirror images, and lines that just touch an edge.

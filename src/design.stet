@@ -1,5 +1,5 @@
 // What the player has built in one gorge, and the changes that they can make to it.
-import ./gorge { Gorge, ceiling }
+import ./gorge { Gorge, ceiling, lowest_base }
 
 pub const min_depth = 2
 const usual_depth = 3
@@ -34,6 +34,8 @@ pub type Design { pub readonly gorge: Gorge, pub readonly bays: List<Bay> }
   claim every at, bay in @bays {
     @gorge.headroom(at) <= bay.base and bay.base + bay.depth + bay.ballast <= ceiling
   }
+
+  claim every bay in @bays { bay.base >= lowest_base }
 
   // There are no slivers, and no ballast without a block under it.
   claim every bay in @bays {

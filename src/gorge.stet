@@ -9,20 +9,25 @@ pub const water_level = 4
 pub const lowest_base = 8
 pub const ceiling = 36
 
+// These limits keep the solver's numbers from overflowing.
+pub const max_bays = 32
+pub type CartWeight = Int where 0 <= it <= 1000
+type Bank = Int where 0 <= it <= ceiling
+
 // A ship whose mast has to pass under the bays from `first` to `last`.
 pub data Ship { first: Size, last: Size, mast: Int } where mast >= lowest_base
 
 pub data Gorge {
   name: Text,
   advice: Text,
-  left_bank: Int,
-  right_bank: Int,
+  left_bank: Bank,
+  right_bank: Bank,
   scaffold: List<Int>,  // the height that the timber starts at, in each bay
   ships: List<Ship>,
   stone: Size,
   ballast: Size,
-  cart: Size? = none,  // its weight
-} where scaffold.size >= 3
+  cart: CartWeight? = none,  // its weight
+} where 3 <= scaffold.size <= max_bays
 
 pub fn Gorge.span(self) -> Int { @scaffold.size * bay_width }
 

@@ -5,9 +5,16 @@
 // never misjudged.
 part thrust_proof, thrust_search_proof, thrust_line_proof
 
+// Within these limits, which are well beyond any gorge's, the solver's numbers can't overflow.
+pub const max_joints = 33
+pub type Height = Int where -256 <= it <= 256
+pub type Turning = Int where 0 <= it <= 1 << 18
+type Turn = Int where -(1 << 24) <= it <= 1 << 24
+const max_stray = 1 << 35
+
 // Where two stones touch. `moment` is the turning effect, about this joint, of all of the weight to
 // its left.
-pub data Joint { low: Int, high: Int, moment: Int } where low < high
+pub data Joint { low: Height, high: Height, moment: Turning } where low < high
 
 // A line of thrust. Its height at joint i is (start + slope * i - bend * moment) / scale, which is
 // all that equilibrium allows. The horizontal thrust is scale / bend, and has no upper limit.
@@ -23,7 +30,7 @@ pub spec fn exact(line: Line) -> AnyLine {
 
 // A joint that opens by `turn`. It pivots on its lower edge if that's positive, and on its upper
 // edge if it's negative.
-pub data Hinge { joint: Size, turn: Int }
+pub data Hinge { joint: Size, turn: Turn }
 
 // How far a line strays from the middle of the joints at its worst, as `offset / room`. That's 0
 // for a line down the middle, and 1 for one that touches an edge.
@@ -76,6 +83,21 @@ pub spec fn is_loaded(joints: [Joint]) -> Bool {
   }
 }
 
+pub spec fn is_solvable(joints: [Joint]) -> Bool {
+  4 <= joints.size <= max_joints and is_loaded(joints)
+}
+
+pub spec fn is_modest(stray: Stray) -> Bool {
+  -max_stray <= stray.offset <= max_stray and stray.room <= max_stray
+}
+
+pub spec fn is_small(line: Line) -> Bool {
+  -(1 << 78) <= line.start <= 1 << 78
+    and -(1 << 70) <= line.slope <= 1 << 70
+    and line.bend <= 1 << 56
+    and line.scale <= 1 << 60
+}
+
 // The hinges are in order from left to right, and pivot on each edge in turn.
 pub spec fn alternates(hinges: [Hinge]) -> Bool {
   every at in 1..hinges.size {
@@ -85,8 +107,10 @@ pub spec fn alternates(hinges: [Hinge]) -> Bool {
 }
 
 pub fn analyze(joints: [Joint]) -> Analysis {
-  require joints.size >= 4
-  proved require is_loaded(joints)
+  proved require is_solvable(joints)
+
+  claim never panics
+  claim is_small(result.line) and is_modest(result.stray)
 
   // If it stands then its line fits, and if it doesn't then no line does.
   claim if result.stands() { fits(joints, exact(result.line)) }
@@ -130,28 +154,37 @@ pub fn analyze(joints: [Joint]) -> Analysis {
 // Every way for the arch to move forces all lines to stray by some amount, and the best line strays
 // by the largest of those. There are only a few thousand ways, so this tries them all.
 fn weakest_mechanism(joints: [Joint]) -> List<Hinge> {
-  proved require joints.size >= 4 and is_loaded(joints)
+  proved require is_solvable(joints)
 
+  claim never panics
   claim is_candidate(joints, result)
   claim any worst: Stray { is_forced(joints, result, worst) and is_worst(joints, worst) }
 
   var weakest = sagging(joints, 0, 1, 2)
   var worst = forced_stray(joints, weakest)
   for a in 0..joints.size {
-    invariant is_candidate(joints, weakest) and is_forced(joints, weakest, worst)
+    invariant is_candidate(joints, weakest)
+      and is_forced(joints, weakest, worst)
+      and is_modest(worst)
     invariant is_worst_before(joints, worst, a, 0, 0, 0)
 
     for b in a + 1..joints.size {
-      invariant is_candidate(joints, weakest) and is_forced(joints, weakest, worst)
+      invariant is_candidate(joints, weakest)
+        and is_forced(joints, weakest, worst)
+        and is_modest(worst)
       invariant is_worst_before(joints, worst, a, b, 0, 0)
 
       for c in b + 1..joints.size {
-        invariant is_candidate(joints, weakest) and is_forced(joints, weakest, worst)
+        invariant is_candidate(joints, weakest)
+          and is_forced(joints, weakest, worst)
+          and is_modest(worst)
         invariant is_worst_before(joints, worst, a, b, c, 0)
 
         keep_weaker(joints, sagging(joints, a, b, c), edit weakest, edit worst)
         for d in c + 1..joints.size {
-          invariant is_candidate(joints, weakest) and is_forced(joints, weakest, worst)
+          invariant is_candidate(joints, weakest)
+            and is_forced(joints, weakest, worst)
+            and is_modest(worst)
           invariant is_worst_before(joints, worst, a, b, c, d)
 
           keep_weaker(joints, swaying(joints, a, b, c, d), edit weakest, edit worst)
@@ -164,9 +197,11 @@ fn weakest_mechanism(joints: [Joint]) -> List<Hinge> {
 }
 
 fn keep_weaker(joints: [Joint], hinges: [Hinge], edit weakest: List<Hinge>, edit worst: Stray) {
-  proved require is_candidate(joints, hinges)
+  proved require is_candidate(joints, hinges) and is_modest(worst)
   proved require is_candidate(joints, weakest) and is_forced(joints, weakest, worst)
 
+  claim never panics
+  claim is_modest(worst)
   claim is_candidate(joints, weakest) and is_forced(joints, weakest, worst)
   claim is_at_most(ratio_of(joints, hinges), worst)
   claim every other: Ratio {
@@ -187,8 +222,9 @@ fn keep_weaker(joints: [Joint], hinges: [Hinge], edit weakest: List<Hinge>, edit
 
 // Three hinges, with the middle one dropping between the others.
 fn sagging(joints: [Joint], a: Size, b: Size, c: Size) -> List<Hinge> {
-  proved require is_loaded(joints) and a < b < c < joints.size
+  proved require is_solvable(joints) and a < b < c < joints.size
 
+  claim never panics
   claim is_candidate(joints, result) and ratio_of(joints, result) == forced_by(joints, a, b, c, c)
 
   hinges: List<Hinge> = [
@@ -205,8 +241,9 @@ fn sagging(joints: [Joint], a: Size, b: Size, c: Size) -> List<Hinge> {
 // Four hinges on alternate edges, with one side of the arch dropping as the other is pushed up.
 // Of the two ways to sway, this is the one that forces lines to stray.
 fn swaying(joints: [Joint], a: Size, b: Size, c: Size, d: Size) -> [Hinge; 4] {
-  proved require is_loaded(joints) and a < b < c < d < joints.size
+  proved require is_solvable(joints) and a < b < c < d < joints.size
 
+  claim never panics
   claim is_candidate(joints, result) and ratio_of(joints, result) == forced_by(joints, a, b, c, d)
 
   proof sags_are_positive(joints, a, b, c, d)
@@ -239,7 +276,10 @@ fn swaying(joints: [Joint], a: Size, b: Size, c: Size, d: Size) -> [Hinge; 4] {
 }
 
 // How sharply the weight between joints a and c bends a line at b. It's positive if there is any.
-fn sag(joints: [Joint], a: Size, b: Size, c: Size) -> Int {
+fn sag(joints: [Joint], a: Size, b: Size, c: Size) -> Turn {
+  proved require a < b < c < joints.size <= max_joints
+
+  claim never panics
   claim result == sag_of(joints, a, b, c)
 
   (b - a) * (joints[c].moment - joints[b].moment) - (c - b) * (joints[b].moment - joints[a].moment)
@@ -247,10 +287,16 @@ fn sag(joints: [Joint], a: Size, b: Size, c: Size) -> Int {
 
 // The least that any line can stray at these hinges.
 fn forced_stray(joints: [Joint], hinges: [Hinge]) -> Stray {
-  claim is_forced(joints, hinges, result)
+  proved require 1 <= hinges.size <= 4
+  proved require every hinge in hinges { hinge.joint < joints.size and hinge.turn != 0 }
+
+  claim never panics
+  claim is_forced(joints, hinges, result) and is_modest(result)
 
   var offset: i128 = 0, room: i128 = 0
-  for hinge in hinges {
+  for at, hinge in hinges {
+    invariant -at * (1 << 33) <= offset <= at * (1 << 33) and at <= room <= at * (1 << 33)
+
     joint = joints[hinge.joint]
     offset += hinge.turn * (joint.low + joint.high)
     room += hinge.turn.abs() * (joint.high - joint.low)
@@ -261,41 +307,67 @@ fn forced_stray(joints: [Joint], hinges: [Hinge]) -> Stray {
 
 // The line that strays by exactly `stray` at each hinge, toward the edge that it pivots on.
 fn line_through(joints: [Joint], hinges: [Hinge], stray: Stray) -> Line {
-  proved require joints.size >= 4 and is_weakest(joints, hinges, stray)
+  proved require is_solvable(joints) and is_weakest(joints, hinges, stray) and is_modest(stray)
 
+  claim never panics
+  claim is_small(result)
   claim every hinge in hinges { touches(joints, exact(result), hinge, stray) }
   claim is_within(joints, exact(result), stray)
 
-  // These are multiplied by 2 * stray.room.
-  heights = hinges.map(hinge => {
-    joint = joints[hinge.joint]
-    from_middle = stray.offset * (joint.high - joint.low)
-    stray.room * (joint.low + joint.high) - from_middle * hinge.turn.sign()
-  })
-
-  (a, b, c) = (hinges[0].joint, hinges[1].joint, hinges[2].joint)
-  bend = (heights[1] - heights[0]) * (c - b) - (heights[2] - heights[1]) * (b - a)
-  sharpness = i128(sag(joints, a, b, c))
-  slope = (heights[1] - heights[0]) * (joints[c].moment - joints[b].moment)
-    - (heights[2] - heights[1]) * (joints[b].moment - joints[a].moment)
-  start = heights[0] * sharpness - slope * a + bend * joints[a].moment
-  prove every at in 0..3 { heights[at] == aim(joints, hinges[at], stray) }
-  proof sag_is_positive(joints, a, b, c)
   proof aims_never_hang(joints, hinges, stray)
-  prove bend == -aim_kink(joints, hinges[0], hinges[1], hinges[2], stray)
-  line = Line { start, slope, bend, scale: 2 * stray.room * sharpness }
-  prove hits(joints, exact(line), hinges[0], stray, sharpness)
-  prove hits(joints, exact(line), hinges[1], stray, sharpness)
-  prove hits(joints, exact(line), hinges[2], stray, sharpness)
-  proof every_hinge_is_touched(joints, hinges, exact(line), stray, sharpness)
+  line = line_through_three(joints, hinges[0], hinges[1], hinges[2], stray)
+  spec size = sag_of(joints, hinges[0].joint, hinges[1].joint, hinges[2].joint)
+  proof every_hinge_is_touched(joints, hinges, exact(line), stray, size)
   proof worst_is_not_negative(joints, stray)
   proof strays_no_further(joints, hinges, exact(line), stray)
   line
 }
 
+fn line_through_three(joints: [Joint], a: Hinge, b: Hinge, c: Hinge, stray: Stray) -> Line {
+  proved require is_solvable(joints) and a.joint < b.joint < c.joint < joints.size
+  proved require a.turn != 0 and b.turn != 0 and c.turn != 0
+  proved require is_modest(stray) and aim_kink(joints, a, b, c, stray) <= 0
+
+  spec size = sag_of(joints, a.joint, b.joint, c.joint)
+  claim never panics
+  claim is_small(result)
+  claim result.scale == 2 * stray.room * size and result.bend == -aim_kink(joints, a, b, c, stray)
+  claim hits(joints, exact(result), a, stray, size)
+    and hits(joints, exact(result), b, stray, size)
+    and hits(joints, exact(result), c, stray, size)
+
+  (x, y, z) = (aim_at(joints, a, stray), aim_at(joints, b, stray), aim_at(joints, c, stray))
+  (left, middle, right) = (joints[a.joint].moment, joints[b.joint].moment, joints[c.joint].moment)
+  sharpness = i128(sag(joints, a.joint, b.joint, c.joint))
+  bend = (y - x) * (c.joint - b.joint) - (z - y) * (b.joint - a.joint)
+  slope = (y - x) * (right - middle) - (z - y) * (middle - left)
+  prove 0 <= bend <= 1 << 53
+  prove -(1 << 66) <= slope <= 1 << 66
+  start = x * sharpness - slope * a.joint + bend * left
+  prove -(1 << 74) <= start <= 1 << 74
+  proof sag_is_positive(joints, a.joint, b.joint, c.joint)
+  Line { start, slope, bend, scale: 2 * stray.room * sharpness }
+}
+
+// The height for the line to have at a hinge, times 2 * stray.room.
+fn aim_at(joints: [Joint], hinge: Hinge, stray: Stray) -> i128 {
+  proved require hinge.joint < joints.size and hinge.turn != 0 and is_modest(stray)
+
+  claim never panics
+  claim result == aim(joints, hinge, stray) and -(1 << 45) <= result <= 1 << 45
+
+  joint = joints[hinge.joint]
+  from_middle = stray.offset * (joint.high - joint.low)
+  stray.room * (joint.low + joint.high) - from_middle * hinge.turn.sign()
+}
+
 // Whether the arch can turn at these hinges while both banks stay still, without lifting its
 // weight.
 fn is_mechanism(joints: [Joint], hinges: [Hinge]) -> Bool {
+  proved require joints.size <= max_joints and hinges.size <= 4
+  proved require every hinge in hinges { hinge.joint < joints.size }
+
+  claim never panics
   claim result == can_move(joints, hinges)
 
   var rotation = 0, drop = 0, work = 0
@@ -313,6 +385,9 @@ fn is_mechanism(joints: [Joint], hinges: [Hinge]) -> Bool {
 }
 
 fn stays_within(joints: [Joint], line: Line, stray: Stray) -> Bool {
+  proved require joints.size <= max_joints and is_small(line) and is_modest(stray)
+
+  claim never panics
   claim result == is_within(joints, exact(line), stray)
 
   for at, joint in joints {
