@@ -1,4 +1,5 @@
 // These tests run the real main on a fake terminal. Time is simulated, so waiting takes no time.
+import sim
 import sockets { FakeSignals }
 import system { FakeEnv, FakeLog, FakeStdin, FakeStdout }
 import unix { FakeTerminal }
@@ -35,4 +36,15 @@ test "the terminal is put back after SIGTERM" {
 test "it says so if there's no terminal" {
   Terminal.attached = false
   expect main() == 1 and Log.lines.any(line => line.contains("can't use the terminal"))
+}
+
+test "after a panic in a trial, the game goes on and r restores the design" {
+  run_as_written()
+  sim.allow_panics(4)  // one for each tick before the r
+  var state = game.broken()
+  Stdin.after(1100ms, "r")
+  Stdin.after(2s, " ")
+  Stdin.after(3s, "q")
+  expect run_on_screen(edit state) is :quit
+  expect state.design().bays.count(bay => bay.is_laid()) == 3
 }

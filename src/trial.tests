@@ -73,3 +73,6 @@ test "the crossing agrees with a second method, however a bridge is spoiled" (se
 
   _ = check_crossing(design)
 }
+
+// A finished trial whose age can't be counted any higher, so that every tick panics.
+pub fn broken(design: Design) -> Trial { Trial { ..run_to_end(design), age: 1 << 56 } }
