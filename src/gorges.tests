@@ -1,6 +1,7 @@
 import ./arch { Cart }
 import ./design { Design }
 import ./gorge { bay_width }
+import ./model
 import ./solutions
 
 // A cart between two joints is a blend of a cart at each, so it's enough to try the joints.
@@ -15,6 +16,14 @@ fn is_bridge(design: Design) -> Bool {
 
 test "every gorge can be bridged with the stone provided" {
   expect is_bridge(solutions.bridge(each(0..all.size)))
+}
+
+test "the second method agrees that every gorge is bridged" {
+  level = each(0..all.size)
+  (site, design) = (all[level], solutions.bridge(level))
+  for x in 0..=site.span() {
+    expect model.stands(design, Cart { weight: site.cart else 0, x })
+  }
 }
 
 test "only the first gorge is bridged just by laying blocks" {
