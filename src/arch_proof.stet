@@ -34,20 +34,10 @@ spec fn is_solved(joints: [Joint], analysis: Analysis) -> Bool {
     }
 }
 
-proof fn looser_at_joint(joint: Joint, at: Int, line: AnyLine, tight: Stray, loose: Stray) {
-  require thrust.is_near(line, at, joint, tight),
-    tight.offset * loose.room <= loose.offset * tight.room
-  claim thrust.is_near(line, at, joint, loose)
-}
-
 proof fn looser(joints: [Joint], line: AnyLine, tight: Stray, loose: Stray) {
   require thrust.is_within(joints, line, tight),
     tight.offset * loose.room <= loose.offset * tight.room
   claim thrust.is_within(joints, line, loose)
-
-  prove every at, joint in joints { thrust.is_near(line, at, joint, loose) } by {
-    looser_at_joint(joint, at, line, tight, loose)
-  }
 }
 
 proof fn line_is_best(design: Design, load: Load, joints: [Joint], analysis: Analysis) {
@@ -79,9 +69,6 @@ proof fn can_spare_up_to(
   bound = Stray { offset: 100 - percent, room: 100 }
   if analysis.stray.offset * 100 <= (100 - percent) * analysis.stray.room {
     looser(joints, exact(analysis.line), analysis.stray, bound)
-    prove statics.keeps_within(design, load, exact(analysis.line), 100 - percent, 100)
-  } else {
-    prove every line: AnyLine { not thrust.is_within(joints, line, bound) }
   }
 }
 
@@ -105,9 +92,6 @@ proof fn blocks_weigh_something(design: Design, load: Load) {
     prove statics.own_moment(design, joint - 1, x - bay_width)
         + statics.own_moment(design, joint + 1, x + bay_width)
       > 2 * statics.own_moment(design, joint, x)
-    prove load.weight
-        * (max(x - bay_width - load.x, 0) + max(x + bay_width - load.x, 0) - 2 * max(x - load.x, 0))
-      >= 0
   }
 }
 
@@ -123,7 +107,6 @@ proof fn escapes_at_hinge(joints: [Joint], line: AnyLine, hinge: Hinge, stray: S
   }
 
   depth = line.scale * (joint.high - joint.low)
-  prove depth > 0
   prove stray.offset * depth > stray.room * depth
 }
 

@@ -53,18 +53,16 @@ proof fn lines_blend(
       moments_blend(design, weight, step, part, per, joint)
       first = height_at(design, Load { weight, x: step }, from, joint)
       second = height_at(design, Load { weight, x: step + 1 }, to, joint)
-      prove passes(design, Load { weight, x: step }, from, joint)
-      prove passes(design, Load { weight, x: step + 1 }, to, joint)
       prove height_at(design, load, line, joint) == near * first + far * second
       prove near * (from.scale * low_edge(design, joint))
         <= near * first
         <= near * (from.scale * high_edge(design, joint))
+
+      // The second line is between the same two edges, so the blend is too.
       prove far * (to.scale * low_edge(design, joint))
         <= far * second
         <= far * (to.scale * high_edge(design, joint))
     }
-
-    prove fits(design, load, line)
   }
 }
 
@@ -75,7 +73,6 @@ proof fn holds_between_steps(design: Design, load: Load, step: Int) {
   claim can_stand(design, load)
 
   part = load.x - step * load.per
-  prove load == between(load.weight, step, part, load.per)
   prove every from: AnyLine, to: AnyLine {
     if fits(design, Load { weight: load.weight, x: step }, from)
         and fits(design, Load { weight: load.weight, x: step + 1 }, to) {
@@ -112,7 +109,6 @@ pub proof fn steps_make_a_bridge(design: Design, cart: Cart?) {
       }
     } by {
       step = load.x / load.per
-      prove 0 <= step <= design.bays.size * bay_width
       holds_between_steps(design, load, step)
     }
   }

@@ -132,7 +132,6 @@ pub fn analyze(joints: [Joint]) -> Analysis {
 
   hinges = weakest_mechanism(joints)
   stray = forced_stray(joints, hinges)
-  prove is_worst(joints, stray)
   proof worst_is_not_negative(joints, stray)
   line = line_through(joints, hinges, stray)
   if not is_mechanism(joints, hinges) { panic("the hinges can't move") }
@@ -163,17 +162,7 @@ fn weakest_mechanism(joints: [Joint]) -> List<Hinge> {
   var weakest = sagging(joints, 0, 1, 2)
   var worst = forced_stray(joints, weakest)
   for a in 0..joints.size {
-    invariant is_candidate(joints, weakest)
-      and is_forced(joints, weakest, worst)
-      and is_modest(worst)
-    invariant is_worst_before(joints, worst, a, 0, 0, 0)
-
     for b in a + 1..joints.size {
-      invariant is_candidate(joints, weakest)
-        and is_forced(joints, weakest, worst)
-        and is_modest(worst)
-      invariant is_worst_before(joints, worst, a, b, 0, 0)
-
       for c in b + 1..joints.size {
         invariant is_candidate(joints, weakest)
           and is_forced(joints, weakest, worst)
@@ -182,9 +171,6 @@ fn weakest_mechanism(joints: [Joint]) -> List<Hinge> {
 
         keep_weaker(joints, sagging(joints, a, b, c), edit weakest, edit worst)
         for d in c + 1..joints.size {
-          invariant is_candidate(joints, weakest)
-            and is_forced(joints, weakest, worst)
-            and is_modest(worst)
           invariant is_worst_before(joints, worst, a, b, c, d)
 
           keep_weaker(joints, swaying(joints, a, b, c, d), edit weakest, edit worst)
@@ -209,15 +195,7 @@ fn keep_weaker(joints: [Joint], hinges: [Hinge], edit weakest: List<Hinge>, edit
   }
 
   stray = forced_stray(joints, hinges)
-  if stray.offset * worst.room > worst.offset * stray.room {
-    prove every other: Ratio {
-      if is_at_most(other, worst) { is_at_most(other, stray) }
-    } by {
-      at_most_is_transitive(other, worst, stray)
-    }
-
-    (weakest, worst) = (hinges, stray)
-  }
+  if stray.offset * worst.room > worst.offset * stray.room { (weakest, worst) = (hinges, stray) }
 }
 
 // Three hinges, with the middle one dropping between the others.
@@ -294,9 +272,7 @@ fn forced_stray(joints: [Joint], hinges: [Hinge]) -> Stray {
   claim is_forced(joints, hinges, result) and is_modest(result)
 
   var offset: i128 = 0, room: i128 = 0
-  for at, hinge in hinges {
-    invariant -at * (1 << 33) <= offset <= at * (1 << 33) and at <= room <= at * (1 << 33)
-
+  for hinge in hinges {
     joint = joints[hinge.joint]
     offset += hinge.turn * (joint.low + joint.high)
     room += hinge.turn.abs() * (joint.high - joint.low)

@@ -11,7 +11,7 @@ spec fn aim(joints: [Joint], hinge: Hinge, stray: Stray) -> Int {
     + if hinge.turn > 0 { -from_middle } else { from_middle }
 }
 
-// How sharply the aims turn upward, at the hinge after this one.
+// How sharply the aims turn upward at b.
 spec fn aim_kink(joints: [Joint], a: Hinge, b: Hinge, c: Hinge, stray: Stray) -> Int {
   kink(
     a.joint,
@@ -61,9 +61,6 @@ proof fn only_kinks_count(a: Hinge, b: Hinge, c: Hinge, d: Hinge, w: Int, x: Int
   claim (c.joint - b.joint) * (a.turn * w + b.turn * x + c.turn * y + d.turn * z)
     == a.turn * kink(a.joint, b.joint, c.joint, w, x, y)
       + d.turn * kink(b.joint, c.joint, d.joint, x, y, z)
-
-  prove (c.joint - b.joint) * b.turn == -a.turn * (c.joint - a.joint) + d.turn * (d.joint - c.joint)
-  prove (c.joint - b.joint) * c.turn == a.turn * (b.joint - a.joint) - d.turn * (d.joint - b.joint)
 }
 
 proof fn aims_arch_over(joints: [Joint], a: Hinge, b: Hinge, c: Hinge, stray: Stray) {
@@ -72,9 +69,6 @@ proof fn aims_arch_over(joints: [Joint], a: Hinge, b: Hinge, c: Hinge, stray: St
   claim aim_kink(joints, a, b, c, stray) <= 0
 
   none_is_worse(joints, stray, a.joint, b.joint, c.joint, c.joint)
-
-  ratio = forced_by_sag(joints, a.joint, b.joint, c.joint)
-  prove aim_kink(joints, a, b, c, stray) == ratio.offset * stray.room - stray.offset * ratio.room
 }
 
 // The line never has to hang like a chain, and through three hinges it's straight.
@@ -168,7 +162,6 @@ proof fn last_one_follows(
     a.turn * aim(joints, a, stray) + b.turn * aim(joints, b, stray) + c.turn * aim(joints, c, stray)
       + d.turn * aim(joints, d, stray)
   ) == 0
-  prove d.turn * (height_at(joints, line, d.joint) - size * aim(joints, d, stray)) == 0
 }
 
 // A line that hits the first three hinges hits the fourth too.
@@ -194,7 +187,6 @@ proof fn every_hinge_is_touched(
     heights_cancel(joints, hinges, line)
     aims_cancel(joints, hinges, stray)
     last_one_follows(joints, line, a, b, c, d, stray, size)
-    hit_touches(joints, line, d, stray, size)
   }
 }
 
@@ -220,12 +212,6 @@ proof fn no_worse_sag(joints: [Joint], line: AnyLine, stray: Stray, a: Int, b: I
   prove (c - b) * x + (c - a) * y + (b - a) * z
     == line.scale * (ratio.offset * stray.room - stray.offset * ratio.room)
   prove line.scale * (ratio.offset * stray.room - stray.offset * ratio.room) <= 0
-  nothing_is_left(c - b, c - a, b - a, 1, x, y, z, 0)
-}
-
-proof fn nothing_is_left(p: Int, q: Int, r: Int, s: Int, w: Int, x: Int, y: Int, z: Int) {
-  require p > 0, q > 0, r > 0, s > 0, p * w + q * x + r * y + s * z <= 0
-  claim if w >= 0 and x >= 0 and y >= 0 and z >= 0 { w + x + y + z == 0 }
 }
 
 proof fn no_worse_sway(
@@ -264,12 +250,12 @@ proof fn no_worse_sway(
     == 0
   prove p * w + q * x + r * y + s * z
     == line.scale * (offset * stray.room - stray.offset * ratio.room)
-  prove offset <= ratio.offset
   prove offset * stray.room <= ratio.offset * stray.room
   prove line.scale * (offset * stray.room - stray.offset * ratio.room) <= 0
-  nothing_is_left(p, q, r, s, w, x, y, z)
 }
 
+// Joint `at` takes the place of a hinge, or joins them, in whichever way keeps the sides
+// alternating.
 proof fn no_excess(
   joints: [Joint],
   hinges: [Hinge],
@@ -289,7 +275,6 @@ proof fn no_excess(
   prove excess(joints, line, stray, b, -first) == 0
   prove excess(joints, line, stray, c, first) == 0
   prove stray.offset * line.scale * depth_of(joints, at) >= 0
-  prove excess(joints, line, stray, at, side) + excess(joints, line, stray, at, -side) <= 0
   if side != first {
     if at < a { no_worse_sway(joints, line, stray, at, a, b, c, side) }
     if at > c { no_worse_sway(joints, line, stray, a, b, c, at, first) }

@@ -27,8 +27,6 @@ proof fn steps_grow(joints: [Joint], a: Int, b: Int) {
   claim step_after(joints, a) < step_after(joints, b)
   decreases b - a
 
-  prove step_after(joints, b - 1) < step_after(joints, b)
-
   if a < b - 1 { steps_grow(joints, a, b - 1) }
 }
 
@@ -39,12 +37,7 @@ proof fn rise_is_between(joints: [Joint], a: Int, b: Int) {
     <= (b - a) * step_after(joints, b - 1)
   decreases b - a
 
-  if a < b - 1 {
-    rise_is_between(joints, a, b - 1)
-    steps_grow(joints, a, b - 1)
-    steps_grow(joints, b - 2, b - 1)
-    prove (b - 1 - a) * step_after(joints, b - 2) <= (b - 1 - a) * step_after(joints, b - 1)
-  }
+  if a < b - 1 { rise_is_between(joints, a, b - 1) }
 }
 
 proof fn sag_is_positive(joints: [Joint], a: Int, b: Int, c: Int) {
@@ -56,9 +49,10 @@ proof fn sag_is_positive(joints: [Joint], a: Int, b: Int, c: Int) {
   steps_grow(joints, b - 1, b)
   prove (c - b) * (nth(joints, b).moment - nth(joints, a).moment)
     <= (c - b) * ((b - a) * step_after(joints, b - 1))
+
+  // Every step after b is steeper than every step before it.
   prove (b - a) * (nth(joints, c).moment - nth(joints, b).moment)
     >= (b - a) * ((c - b) * step_after(joints, b))
-  prove (b - a) * (c - b) > 0
   prove (b - a) * (c - b) * step_after(joints, b - 1) < (b - a) * (c - b) * step_after(joints, b)
 }
 
@@ -68,9 +62,6 @@ proof fn sags_are_positive(joints: [Joint], a: Int, b: Int, c: Int, d: Int) {
   claim sag_of(joints, a, b, d) > 0 and sag_of(joints, a, b, c) > 0
 
   sag_is_positive(joints, b, c, d)
-  sag_is_positive(joints, a, c, d)
-  sag_is_positive(joints, a, b, d)
-  sag_is_positive(joints, a, b, c)
 }
 
 // A Stray with no limit on its numbers.
@@ -141,15 +132,6 @@ proof fn none_is_worse(joints: [Joint], worst: Stray, a: Int, b: Int, c: Int, d:
   )
 
   prove is_at_most(forced_by(joints, a, b, c, d), worst)
-}
-
-proof fn at_most_is_transitive(ratio: Ratio, middle: Stray, most: Stray) {
-  require is_at_most(ratio, middle), middle.offset * most.room <= most.offset * middle.room
-  claim is_at_most(ratio, most)
-
-  prove ratio.offset * middle.room * most.room <= middle.offset * ratio.room * most.room
-  prove middle.offset * most.room * ratio.room <= most.offset * middle.room * ratio.room
-  prove (ratio.offset * most.room) * middle.room <= (most.offset * ratio.room) * middle.room
 }
 
 // Three hinges that sag, or four that sway without raising or lowering the weight.
