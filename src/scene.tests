@@ -193,6 +193,11 @@ test "the line follows the cart across" {
   for _ in 0..each(60, 100, 140) { state.tick() }
   expect state.trial?.phase is some(:crossing)
   check_verdict_shown(state, 80, 21)
+
+  // The hub is drawn over the place that was judged, though it leans with the road.
+  cart = state.trial?.cart else panic("this gorge has a cart")
+  hubs = screen_of(state, 80, 21).cells.filter(cell => cell.char is '+' | '×')
+  expect hubs.size == 1 and (hubs[0].middle.x - F64(cart.x)).abs() < 2.0
 }
 
 test "the arrows are in the same places on the restored design" {
