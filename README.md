@@ -27,30 +27,51 @@ The line is green near the middle of the stone, yellow near an edge and red outs
 falls, ▲ and ▼ mark where the best line escapes, and they stay there while you rebuild.
 
 ## What's proved
-- No design holds more stone or ballast than its gorge provides, and what's counted as left is the
-  supply less what's in the arch. A change that's refused changes nothing, and one that's made
-  changes only its own bay.
-- Pulling the scaffolding, the fall and any attempt to build meanwhile leave every design as it
-  was. Restoring always returns to building, in the same gorge and bay.
+src/statics.stet says what a gap, a line that fits and a bridge are, from the blocks alone. The
+proofs take those definitions as right. Thrust has no upper limit there, so a straight line counts.
 
-## What's checked on every verdict
-The solver works in whole numbers, and checks its own answer each time. It's proved that an answer
-which passes is right for the joints and loads that the solver was given: if it says the arch stands
-then its line fits, if it says the arch falls then no line fits, and no line keeps nearer to the
-middle of the stone. That it always finds such an answer is only tested.
+- **The verdict.** Every design gets one: judging never panics or overflows. An arch stands exactly
+  when it has no gap and some line of thrust passes through every joint.
+- **The line.** If there's no gap, the verdict's line is the best there is, and is marked as
+  escaping at just the joints where it does. If the arch falls, the verdict names three or four of
+  those joints for the arrows, each with the side that the line leaves by. The proof stops at the
+  verdict, before anything is drawn.
+- **The margin.** A verdict's percentage can be spared, and 1% more can't.
+- **The cart.** A gorge is marked as bridged only if its design stands by itself and holds that
+  gorge's cart at every place between the banks, including any fraction of the way from one step to
+  the next. It then stays marked. An arch falls only if it can't stand with the cart where it is.
+- **The supplies.** No design holds more stone or ballast than its gorge provides, and what's
+  counted as left is the supply less what's in the arch. A block can always be lifted off or thinned
+  to 2, and its ballast taken off. Within the crane's reach, the last measure of each can be used.
+- **Building.** The middle of every block stays clear of the masts and within the crane's reach. A
+  change that's refused changes nothing, and one that's made changes only its own bay and gorge.
+- **Restoring.** Pulling the scaffolding, the fall and any attempt to build meanwhile leave every
+  design as it was. Restoring always returns to building, in the same gorge and bay.
+
+## What's checked as it runs
+- The proofs need a gorge to have 3 to 32 bays, banks and scaffolding in bounds, and a cart of at
+  most 1,000. The game won't start with one that doesn't.
+- The solver still checks each of its answers, though it's proved that the check passes.
 
 ## What's only tested
-- Working out the joints and loads from the blocks. Whole verdicts are compared with a second method
-  that shares no code with the first.
-- That every gorge can be bridged. A test wins the whole game from the keyboard.
-- That the cart stops at the first place where the arch can't hold it.
-- The keys, the picture, the arrows and the fall.
+- That the definitions are the right ones. The outcome, the line, the hinges and the margin are
+  compared with a second method, in src/model.tests, that shares no code with them or with the game.
+- That every gorge can be bridged. A test wins the whole game from the keyboard, and the second
+  method agrees with each bridge.
+- That a trial comes to an end, and that the margin it shows is that of the cart's worst place.
+- What's drawn. Tests read the screen back, and check the place and color of the line, the arrows
+  and the marks for gaps, and the place of the stone and the cart. A part of the line that's under
+  the river or above the window isn't shown.
+- The line that's shown across a gap, the keys, the messages and the fall.
+- That a panic during a trial doesn't end the game or lose the design.
 
 ## The code
 | In src/ | |
 |-|-|
-| thrust, thrust_proof | the best line through a row of joints, and why it's the best |
+| thrust | the best line through a row of joints |
 | gorge, gorges, design, arch | the levels, the player's blocks, and the verdict on them |
+| statics | what it means to stand, for the claims |
+| files that end in _proof | the steps of the proofs |
 | game, trial | what the player can do, and what follows the pull |
 | linkage, wreck, road, plane | how the arch and the cart move |
 | picture, stage | painting shapes onto cells |
