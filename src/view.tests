@@ -104,6 +104,18 @@ test "an arch that can't stand shows its best line, and four places where that e
   expect player.state.bridged.is_empty() and player.press("\r").contains("2/8")
 }
 
+test "the hint doesn't ask for weight at the ▼ by the cliff, where it pushes the line further out" {
+  var player = Player {}
+  _ = player.press("n{lay_all}\r")
+  expect player.wait(600).contains("add weight at the right ▼")
+}
+
+test "the hint doesn't ask to raise a block that already reaches the top of its cliff" {
+  var player = Player {}
+  _ = player.press("nnn{lay_all}{up}\r")
+  expect player.wait(600).contains("Raise the arch at the left ▲")
+}
+
 test "half an arch falls" {
   var player = Player {}
   _ = player.press("      \r")
