@@ -87,3 +87,20 @@ pub fn has_line_within(row: [Joint], share: Int, whole: Int) -> Bool {
 pub fn stands(design: Design, cart: Cart) -> Bool {
   joints(design, cart) is some(row) and has_line(row)
 }
+
+// The same row, with a measure more weight on one joint.
+pub fn with_weight_at(row: [Joint], loaded: Size) -> List<Joint> {
+  List.filled_by(row.size, at => Joint {
+    ..row[at],
+    moment: row[at].moment + 4 * max(at - loaded, 0),
+  })
+}
+
+// The same row, with every other joint so deep that it's in no line's way.
+pub fn with_only(row: [Joint], kept: [Size]) -> List<Joint> {
+  List.filled_by(row.size, at => if kept.has(at) {
+    row[at]
+  } else {
+    Joint { ..row[at], low: -2000, high: 2000 }
+  })
+}
