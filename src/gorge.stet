@@ -3,6 +3,7 @@
 // The span is divided into bays, each of which holds one block. Heights are counted from the bottom
 // of the screen, and a bay is `bay_width` of the same units wide. Weights and supplies are counted
 // in measures: one measure of stone or of ballast fills a bay one unit deep.
+import ./plane { Point }
 
 pub const bay_width = 4
 pub const water_level = 4
@@ -30,6 +31,11 @@ pub data Gorge {
 } where 3 <= scaffold.size <= max_bays
 
 pub fn Gorge.span(self) -> Int { @scaffold.size * bay_width }
+
+pub fn Gorge.is_cliff_top(self, point: Point) -> Bool {
+  point == Point { x: 0.0, y: F64(@left_bank) }
+    or point == Point { x: F64(@span()), y: F64(@right_bank) }
+}
 
 // The lowest that the underside of a bay's block may be, measured at its middle.
 pub fn Gorge.headroom(self, bay: Size) -> Int {

@@ -1,8 +1,9 @@
 // What the screen shows, and what each key does.
 import extra/term_ui as ui
 import extra/tui { Run, Style }
-import ./arch
+import ./arch { Pivot }
 import ./game { Action, Game }
+import ./gorge { Gorge }
 import ./help { key_style }
 import ./landscape { ripple_period }
 import ./scene
@@ -98,14 +99,26 @@ fn trial_status(state: Game, current: Trial) -> (Text, Style) {
     :hinges(_) if current.phase is :fallen(_) and current.is_cart_on_arch() => {
       ("The cart pushed the line out. Try more weight, more depth or a flatter arch.", bad_news)
     }
-    :hinges(_) if current.phase is :fallen(_) => {
-      ("The best line escaped. Raise the arch at ▲, and lower it or add weight at ▼.", bad_news)
-    }
+    :hinges(pivots) if current.phase is :fallen(_) => (hint(current.design.gorge, pivots), bad_news)
     :hinges(_) if current.is_cart_on_arch() => {
       ("The cart is too much for it! Even the best line escapes, at ▲ and ▼.", bad_news)
     }
     :hinges(_) => ("No line of thrust fits! Even the best one escapes, at ▲ and ▼.", bad_news)
   }
+}
+
+// The arrows alternate. Weight helps only at a ▼ that's between two ▲, since that's the part of the
+// arch that's pushed up. Raising can't help at a ▲ that's held down by the top of a cliff.
+fn hint(site: Gorge, pivots: [Pivot]) -> Text {
+  if pivots.size == 3 { return "The arch sags. Raise it at ▲, or lower it at ▼." }
+  (outer_up, inner_up, inner_down) = if pivots[0].is_on_top {
+    (pivots[0], "right", "left")
+  } else {
+    (pivots[3], "left", "right")
+  }
+
+  raise_at = if site.is_cliff_top(outer_up.at) { "the {inner_up} ▲" } else { "▲" }
+  "Raise the arch at {raise_at}, lower it at ▼, or add weight at the {inner_down} ▼."
 }
 
 fn victory(state: Game, current: Trial) -> Text {

@@ -1,6 +1,6 @@
 // A Session runs the view with no terminal.
 import random
-import ./arch { Cart, Pivot }
+import ./arch { Cart }
 import ./design { Bay, Change, Design }
 import ./model
 import ./solutions
@@ -101,8 +101,10 @@ test "an arch that can't stand shows its best line, and four places where that e
   _ = player.press("n{lay_all}\r")
   screen = player.wait(each(40, 600))
 
-  // The message has one of each arrow too.
-  expect has_line(screen) and screen.count("▲") == 3 and screen.count("▼") == 3
+  // The message has arrows too.
+  (picture, message) = (screen.lines()[..22].join("\n"), screen.lines()[22])
+  expect has_line(picture) and picture.count("▲") == 2 and picture.count("▼") == 2
+  expect message.contains("▲") and message.contains("▼")
   expect player.state.bridged.is_empty() and player.press("\r").contains("2/8")
 }
 
