@@ -208,6 +208,14 @@ test "the arrows are in the same places on the restored design" {
   check_arrows(screen_of(state, 80, 21), verdict)
 }
 
+test "an arrow that's down by the river stays on the restored design" {
+  var state = as_laid(7)
+  for _ in 0..5 { state.change_bay(0, :lower) }
+  state.pull()
+  state.act(:restore)
+  expect screen_of(state, 80, 21).cells.count(cell => cell.is_arrow()) == 4
+}
+
 test "a narrow escape at the left cliff is red even in the smallest window" {
   var state = as_laid(1)
   state.change_bay(3, :raise)
