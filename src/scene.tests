@@ -2,7 +2,6 @@
 import random
 import ./arch { Crossing, Verdict }
 import ./design { Change }
-import ./gorge { water_level }
 import ./model
 import ./plane { Point }
 import ./solutions
@@ -61,10 +60,8 @@ fn Screen.dots(self) -> List<Point> {
   found
 }
 
-// Whether a line at this height is clear of the river and of the top of the screen.
-fn Screen.can_show(self, y: F64) -> Bool {
-  F64(water_level) + 0.25 + @cell_size.y < y < @top - @cell_size.y / 4.0
-}
+// Whether a line at this height is in the window.
+fn Screen.can_show(self, y: F64) -> Bool { @cell_size.y / 4.0 < y < @top - @cell_size.y / 4.0 }
 
 // The least and greatest of something that runs straight from joint to joint, within `reach` of x.
 fn range_near(line: [Crossing], x: F64, reach: F64, value: fn(Crossing) -> F64) -> (F64, F64) {
@@ -139,6 +136,17 @@ fn check_arrows(screen: Screen, verdict: Verdict) {
 
     y = (crossing.at.y + if is_above { size.y } else { -size.y }).clamp(0.0, screen.top)
     expect (arrow.middle.y - y).abs() < 0.51 * size.y
+  }
+}
+
+// There's an X in the cell of each gap, or at the edge of the window if that's outside it.
+fn check_gaps(screen: Screen, gaps: [Point]) {
+  marks = screen.cells.filter(cell => cell.char == 'X').sorted_by(cell => cell.middle.x)
+  expect marks.size == gaps.size
+  for at, gap in gaps.sorted_by(gap => gap.x) {
+    away = marks[at].middle - Point { x: gap.x, y: gap.y.clamp(0.0, screen.top) }
+    expect away.x.abs() < 0.51 * screen.cell_size.x and away.y.abs() < 0.51 * screen.cell_size.y
+    expect hue_of(marks[at].style.background) is :red
   }
 }
 
@@ -229,17 +237,10 @@ test "an X marks each gap" {
   for _ in 0..6 { state.change_bay(2, :raise) }
   state.change_bay(8, :lift_off)
   state.pull()
-  screen = screen_of(state, 150, 45)
-  marks = screen.cells.filter(cell => cell.char == 'X').sorted_by(cell => cell.middle.x)
 
   // The raised block leaves openings from 25.25 to 26.75 and from 27.75 to 29.25.
   gaps = [Point { x: 8.0, y: 26.0 }, Point { x: 12.0, y: 28.5 }, Point { x: 34.0, y: 25.0 }]
-  expect marks.size == gaps.size
-  for at, mark in marks {
-    away = mark.middle - gaps[at]
-    expect away.x.abs() < 0.51 * screen.cell_size.x and away.y.abs() < 0.51 * screen.cell_size.y
-    expect hue_of(mark.style.background) is :red
-  }
+  check_gaps(screen_of(state, 150, 45), gaps)
 }
 
 // The line is read against the stone, so that has to be in the right place too.
@@ -269,4 +270,33 @@ test "any verdict is drawn truly, in a window of any size" (seed: u32) {
 
   state.pull()
   check_verdict_shown(state, 40 + rng.below(50), 10 + rng.below(15))
+}
+
+test "nothing hides the line or a mark, before the fall, after it or while rebuilding" (seed: u32) {
+  set_time_limit(120s)
+  var rng = random.new(seed)
+  var state = bridge(rng.below(8))
+  (columns, rows) = (40 + rng.below(50), 10 + rng.below(15))
+
+  // Lowering the blocks at one end takes the line and the marks down to the river.
+  (last, is_left) = (state.design().bays.size - 1, rng.chance(0.5))
+  for inward in 0..=rng.below(3) {
+    for _ in 0..rng.below(16) {
+      state.change_bay(if is_left { inward } else { last - inward }, :lower)
+    }
+  }
+
+  state.pull()
+  verdict = state.trial?.verdict else panic("the scaffolding is up")
+  gaps = if verdict.outcome is :gaps(found) { found } else { [] }
+  for _ in 0..2 {
+    check_verdict_shown(state, columns, rows)
+    check_gaps(screen_of(state, columns, rows), gaps)
+    while state.is_moving() { state.tick() }
+  }
+
+  state.act(:restore)
+  screen = screen_of(state, columns, rows)
+  check_arrows(screen, verdict)
+  check_gaps(screen, gaps)
 }
