@@ -60,8 +60,8 @@ proofs take those definitions as right. Thrust has no upper limit there, so a st
   method agrees with each bridge.
 - That a trial comes to an end, and that the margin it shows is that of the cart's worst place.
 - What's drawn. Tests read the screen back, and check the place and color of the line, the arrows
-  and the marks for gaps, and the place of the stone and the cart. A part of the line that's under
-  the river or above the window isn't shown.
+  and the marks for gaps, and the place of the stone and the cart. A part of the line that's
+  above or below the window isn't shown, though its arrow is.
 - The line that's shown across a gap, the keys, the messages and the fall.
 - That a panic during a trial doesn't end the game or lose the design.
 

@@ -111,7 +111,7 @@ fn trapezoid(middle: F64, low: F64, high: F64, low_half: F64, high_half: F64) ->
   ]
 }
 
-// This goes in front of everything else, so that what falls sinks out of sight.
+// This goes in front of the masonry, so that what falls sinks out of sight.
 pub fn paint_river(edit stage: Stage, time: Duration) {
   beat = time.ms() / ripple_period.ms()
   for column in 0..stage.columns() {

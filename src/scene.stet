@@ -24,8 +24,12 @@ pub fn draw(edit frame: Frame, state: Game, time: Duration, has_color: Bool) {
   }
 
   landscape.paint_river(edit stage, time)
-  if state.trial is some(current) and current.phase is :straining | :fallen(_) {
-    overlay.mark_escapes(edit stage, current.verdict)
+
+  // The line and the marks go last, so that nothing can hide them.
+  if state.trial is some(current) {
+    mark_trial(edit stage, current)
+  } else {
+    mark_building(edit stage, state)
   }
 
   stage.show(edit frame, has_color)
@@ -37,11 +41,14 @@ fn paint_building(edit stage: Stage, state: Game) {
   works.paint_masonry(edit stage, design)
   if design.gorge.cart is not none { wagon.paint(edit stage, road.pose_at(design, -road.run_up)) }
   works.paint_cursor(edit stage, design, state.cursor)
+}
+
+fn mark_building(edit stage: Stage, state: Game) {
   if state.last_verdict is some(verdict) and verdict.outcome is :hinges(_) {
     overlay.mark_escapes(edit stage, verdict)
   }
 
-  overlay.mark_gaps(edit stage, arch.open_joints(design))
+  overlay.mark_gaps(edit stage, arch.open_joints(state.design()))
 }
 
 fn paint_trial(edit stage: Stage, design: Design, current: Trial) {
@@ -51,26 +58,32 @@ fn paint_trial(edit stage: Stage, design: Design, current: Trial) {
     wagon.paint(edit stage, road.pose_at(design, cart.x))
   }
 
-  line = current.verdict.line
   match current.phase {
     :striking => {
-      progress = F64(current.age) / F64(striking_ticks)
-      works.paint_scaffold(edit stage, design, 50.0 * progress * progress)
+      works.paint_scaffold(edit stage, design, 50.0 * strike_progress(current).powi(2))
       works.paint_masonry(edit stage, design)
-      overlay.draw_line(edit stage, line, 1.5 * progress - 0.5)
     }
-    :crossing | :standing | :straining => {
-      works.paint_masonry(edit stage, design)
-      overlay.draw_line(edit stage, line, 1.0)
-    }
-    :falling(ruin) => {
-      works.paint_wreck(edit stage, ruin)
-      overlay.mark_hinges(edit stage, ruin.hinge_points())
-    }
+    :crossing | :standing | :straining => works.paint_masonry(edit stage, design)
+    :falling(ruin) => works.paint_wreck(edit stage, ruin)
     :fallen(ruin) => {
       works.paint_ghost(edit stage, design)
       works.paint_wreck(edit stage, ruin)
-      overlay.draw_line(edit stage, line, 1.0)
     }
   }
 }
+
+fn mark_trial(edit stage: Stage, current: Trial) {
+  line = current.verdict.line
+  match current.phase {
+    :striking => overlay.draw_line(edit stage, line, 1.5 * strike_progress(current) - 0.5)
+    :crossing | :standing => overlay.draw_line(edit stage, line, 1.0)
+    :straining | :fallen(_) => {
+      overlay.draw_line(edit stage, line, 1.0)
+      overlay.mark_escapes(edit stage, current.verdict)
+    }
+    :falling(ruin) => overlay.mark_hinges(edit stage, ruin.hinge_points())
+  }
+}
+
+// From 0 to 1, while the scaffolding drops.
+fn strike_progress(current: Trial) -> F64 { F64(current.age) / F64(striking_ticks) }
