@@ -284,6 +284,19 @@ test "without color, the blocks, the ballast and the selection are told apart by
   expect screen.contains(each("▒", "▓", "█", ":::", "===", "###")) and not screen.contains("▄")
 }
 
+test "without color, the smallest window shows which bay is selected" {
+  var player = Player { has_color: false }
+  player.session.resize((40, 13))
+  picture = player.press("nnn{lay_all}{left.repeat(4)}").lines()[1..11].join("\n")
+  expect picture.contains("█") or picture.contains("v")
+}
+
+test "without color, a short window shows the blocks on the crown" {
+  var player = Player { has_color: false }
+  player.session.resize((80, 16))
+  expect not player.press("nnn{lay_all}").lines()[5].contains("====")
+}
+
 test "the timer runs the trial, and slows down when nothing is moving" {
   var player = Player {}
   _ = player.press("{lay_all}\r")
