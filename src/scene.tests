@@ -300,3 +300,29 @@ test "nothing hides the line or a mark, before the fall, after it or while rebui
   check_arrows(screen, verdict)
   check_gaps(screen, gaps)
 }
+
+test "without color, any window shows each block and the selection" (seed: u32) {
+  set_time_limit(120s)
+  var rng = random.new(seed)
+  var state = bridge(rng.below(8))
+  count = state.design().bays.size
+  for _ in 0..rng.below(12) {
+    state.change_bay(rng.below(count), Change.all[rng.below(Change.all.size)])
+  }
+
+  screen = screen_of(state, 40 + rng.below(50), 10 + rng.below(15), has_color: false)
+  for at, bay in state.design().bays {
+    cells = screen.cells.filter(cell => F64(4 * at) < cell.middle.x < F64(4 * at + 4))
+    expect cells.any(cell => cell.char is '█' | 'v') == (at == state.cursor)
+    if at == state.cursor { continue }
+
+    // Each column of a block has stone, unless an X covers it, and only in rows that it touches.
+    for _, column in cells.group_by(cell => cell.middle.x.bits()) {
+      stone = column.filter(cell => cell.char is '▒' | '▓')
+      expect stone.is_empty() != bay.is_laid() or column.any(cell => cell.char == 'X')
+      expect stone.all(
+        cell => model.depth_inside(state.design(), cell.middle) > -0.6 * screen.cell_size.y
+      )
+    }
+  }
+}
