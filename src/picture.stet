@@ -7,11 +7,15 @@ import extra/tui { Frame, Style }
 import ./plane { Point, mix }
 
 pub const samples_per_row = 8
+const middle_sample = samples_per_row / 2
 
-// `ink` stands in for the color on a terminal that has none.
-pub data Rgb { red: u8, green: u8, blue: u8, ink: Char = ' ' }
+// `ink` stands in for the color on a terminal that has none. Where the ink `must_show`, it does so
+// even in a shape that's too thin to cover the middle of any cell.
+pub data Rgb { red: u8, green: u8, blue: u8, ink: Char = ' ', must_show: Bool = false }
 
 pub fn rgb(red: u8, green: u8, blue: u8, ink: Char = ' ') -> Rgb { Rgb { red, green, blue, ink } }
+
+pub fn Rgb.always_shown(self) -> Rgb { Rgb { ..self, must_show: true } }
 
 pub fn Rgb.blend(self, other: Rgb, part: F64) -> Rgb {
   Rgb {
@@ -19,6 +23,7 @@ pub fn Rgb.blend(self, other: Rgb, part: F64) -> Rgb {
     green: blend_channel(@green, other.green, part),
     blue: blend_channel(@blue, other.blue, part),
     ink: @ink,
+    must_show: @must_show,
   }
 }
 
@@ -31,7 +36,8 @@ pub fn Rgb.color(self) -> tui.Color { :rgb(@red, @green, @blue) }
 // A character that's shown in place of a cell's samples.
 data Mark { char: Char, color: Rgb, background: Rgb }
 
-data Cell { samples: [Rgb; 8], mark: Mark? = none }
+// `ink` is shown if there's no color, and is usually that of the middle sample.
+data Cell { samples: [Rgb; 8], ink: Char = ' ', mark: Mark? = none }
 
 pub type Picture { pub readonly columns: Size, pub readonly rows: Size, cells: List<Cell> }
 
@@ -46,10 +52,15 @@ fn first_past(edge: F64, limit: Int) -> Int { edge.round().to_int_clamped(0, lim
 pub fn Picture.paint_column(edit self, column: Int, low: F64, high: F64, shade: fn(Int) -> Rgb) {
   if not 0 <= column < @columns { return }
   height = @rows * samples_per_row
-  for y in first_past(low, height)..first_past(high, height) {
+  (first, end) = (first_past(low, height), first_past(high, height))
+  is_thin = first + (middle_sample - first).floor_mod(samples_per_row) >= end
+  for y in first..end {
     edit cell = @cells[y / samples_per_row * @columns + column]
-    cell.samples[y % samples_per_row] = shade(y)
+    color = shade(y)
+    cell.samples[y % samples_per_row] = color
     cell.mark = none
+    is_nearest = color.must_show and is_thin and y == (first + end) / 2
+    if y % samples_per_row == middle_sample or is_nearest { cell.ink = color.ink }
   }
 }
 
@@ -64,7 +75,10 @@ pub fn Picture.paint(edit self, corners: [Point], shade: fn(Int, Int) -> Rgb) {
     for at, from in corners {
       to = corners[(at + 1) % corners.size]
       if (from.x < x) == (to.x < x) { continue }
-      y = mix(from.y, to.y, (x - from.x) / (to.x - from.x))
+
+      // Going the same way along every edge rounds them alike, so a flat shape covers nothing.
+      (start, end) = if from.x < to.x { (from, to) } else { (to, from) }
+      y = mix(start.y, end.y, (x - start.x) / (end.x - start.x))
       (low, high) = (min(low, y), max(high, y))
     }
 
@@ -136,11 +150,10 @@ pub fn Picture.show(self, edit frame: Frame) {
 pub fn Picture.show_without_color(self, edit frame: Frame) {
   for at, cell in @cells {
     (column, row) = (at % @columns, @rows - 1 - at / @columns)
-    ink = cell.samples[samples_per_row / 2].ink
     if cell.mark is some(mark) {
-      frame.put(column, row, "{mark.char}", Style { reverse: ink is '▒' | '▓' })
+      frame.put(column, row, "{mark.char}", Style { reverse: cell.ink is '▒' | '▓' })
     } else {
-      frame.put(column, row, "{ink}", Style {})
+      frame.put(column, row, "{cell.ink}", Style {})
     }
   }
 }

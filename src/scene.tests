@@ -326,3 +326,11 @@ test "without color, any window shows each block and the selection" (seed: u32) 
     }
   }
 }
+
+test "rounding leaves no speck of stone in an empty bay" {
+  var state = bridge(5)
+  state.change_bay(1, :lift_off)
+  state.act(:right)
+  cells = screen_of(state, 80, 18, has_color: false).cells
+  expect not cells.any(cell => 4.0 < cell.middle.x < 8.0 and cell.char is '▒' | '▓')
+}

@@ -11,13 +11,13 @@ import ./wreck { Wreck }
 
 const timber = rgb(122, 76, 32)
 const planks = rgb(206, 152, 80, '=')
-const light_stone = rgb(108, 106, 110, '▒')
-const dark_stone = rgb(78, 78, 86, '▓')
-const gravel = rgb(184, 140, 116, ':')
+const light_stone = rgb(108, 106, 110, '▒').always_shown()
+const dark_stone = rgb(78, 78, 86, '▓').always_shown()
+const gravel = rgb(184, 140, 116, ':').always_shown()
 const pebble = rgb(116, 78, 66)
-const mist = rgb(128, 168, 216, '░')
-const highlight = rgb(255, 208, 64, '█')
-const pointer = rgb(240, 120, 16, 'v')
+const mist = rgb(128, 168, 216, '░').always_shown()
+const highlight = rgb(255, 208, 64, '█').always_shown()
+const pointer = rgb(240, 120, 16, 'v').always_shown()
 
 // `drop` is how far the scaffolding has sunk since it was pulled.
 pub fn paint_scaffold(edit stage: Stage, design: Design, drop: F64) {
