@@ -318,6 +318,13 @@ test "? lists the keys, and nothing is built behind it" {
   expect player.state.designs == Game.new().designs and player.state.trial is none
 }
 
+test "the smallest window says how to get help, and the help says how to pull" {
+  var player = Player {}
+  player.session.resize((40, 13))
+  expect player.screen().contains("? help")
+  expect player.press("?").contains("pull the scaffolding")
+}
+
 test "any play can be drawn, and only building changes a design" (seed: u32) {
   set_time_limit(120s)
   var rng = random.new(seed), player = Player {}
