@@ -325,6 +325,20 @@ test "the smallest window says how to get help, and the help says how to pull" {
   expect player.press("?").contains("pull the scaffolding")
 }
 
+test "at any size and stage, the bar offers help and quitting, and the help opens on every key" {
+  var player = Player {}
+  player.session.resize((each(40, 50, 64, 79, 80), each(13, 20)))
+  _ = player.press(each("", "\r", "{lay_all}\r"))
+  bar = player.wait(60).lines().last() else panic("the screen is empty")
+  expect bar.ends_with("? help  q quit")
+    and (bar.contains("Space lay") or bar.contains("restore") or bar.contains("Enter next"))
+
+  page = player.press("?")
+  for key in ["← →", "Space", "↑ ↓", "+ -", "b v", "x", "Enter", "r", "n p", "q"] {
+    expect page.contains("│ {key}  ")
+  }
+}
+
 test "any play can be drawn, and only building changes a design" (seed: u32) {
   set_time_limit(120s)
   var rng = random.new(seed), player = Player {}
