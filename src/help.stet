@@ -27,7 +27,7 @@ const lesson =
 pub fn show() -> Bool {
   var is_closed = false
   ui.dialog("help", "Arch Over the Gorge", width: :fixed(72), gap: 1, () => {
-    ui.text(lesson)
+    // The keys come first, since they're all that a short window has room for.
     ui.column(
       () => for (key, purpose) in keys {
         ui.row(() => {
@@ -36,6 +36,7 @@ pub fn show() -> Bool {
         })
       }
     )
+    ui.text(lesson)
     ui.label("Esc goes back to the gorge.", Style { dim: true })
 
     for key in [tui.Key.escape, :enter, :char('?'), :char(' ')] {

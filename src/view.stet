@@ -136,6 +136,8 @@ const building_keys: List<(Text, Text)> = [
   ("Enter", "pull"),
 ]
 
+const constant_keys: List<(Text, Text)> = [("?", "help"), ("q", "quit")]
+
 fn key_bar(state: Game) {
   var keys = building_keys
   if state.trial is not none { keys = [("r", "restore your design")] }
@@ -143,13 +145,23 @@ fn key_bar(state: Game) {
     keys.insert(0, ("Enter", "next gorge"))
   }
 
-  keys.push(("?", "help"))
-  keys.push(("q", "quit"))
-  var runs = keys.flat_map(((key, purpose)) => {
+  // A narrow window drops the last of those, to keep the way to the help, which has them all.
+  ui.with_size(height: :fixed(1), (columns, _) => {
+    var count = keys.size
+    while count > 1 and key_runs(keys[..count]).sum(run => run.text.char_count()) > columns {
+      count -= 1
+    }
+
+    ui.styled_text(key_runs(keys[..count]), wraps: false)
+  })
+}
+
+fn key_runs(keys: [(Text, Text)]) -> List<Run> {
+  var runs = (keys + constant_keys).flat_map(((key, purpose)) => {
     [Run { text: " {key}", style: key_style }, Run { text: " {purpose} " }]
   })
 
   // Without its last space, the bar just fits in 80 columns.
   _ = runs[runs.size - 1].text.pop()
-  ui.styled_text(runs, wraps: false)
+  runs
 }
