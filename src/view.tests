@@ -188,13 +188,15 @@ fn Player.check_fall(edit self) {
 test "whatever the hint says to do helps at the arrows that it names" (seed: u32) {
   set_time_limit(120s)
   var rng = random.new(seed), player = Player {}
-  var keys = "n".repeat(rng.below(8)) + lay_all
+  for _ in 0..rng.below(8) { player.state.act(:next_gorge) }
+  for _ in 0..16 { player.state.act(:change(:lay)) }
   for _ in 0..rng.below(6) {
-    keys += [up, down, "+", "b"][rng.below(4)].repeat(1 + rng.below(2))
-    keys += [left, right][rng.below(2)].repeat([1, 2, 5, 16][rng.below(4)])
+    change = [Change.raise, :lower, :thicken, :add_ballast][rng.below(4)]
+    for _ in 0..=rng.below(2) { player.state.act(:change(change)) }
+    way = [Action.left, :right][rng.below(2)]
+    for _ in 0..[1, 2, 5, 16][rng.below(4)] { player.state.act(way) }
   }
 
-  _ = player.press(keys)
   player.check_fall()
 }
 
