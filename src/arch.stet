@@ -150,6 +150,13 @@ pub fn judge(design: Design, cart: Cart?) -> Verdict {
     }
   }
 
+  // The pivots are at different joints, from left to right, and on each edge in turn.
+  claim if result.outcome is :hinges(pivots) {
+    every at in 1..pivots.size {
+      pivots[at - 1].joint < pivots[at].joint and pivots[at - 1].is_on_top != pivots[at].is_on_top
+    }
+  }
+
   // That much can be spared, and not 1% more.
   claim if result.outcome is :stands(margin) {
     0 <= margin <= 100

@@ -71,20 +71,35 @@ pub fn Design.apply(edit self, at: Size, change: Change) {
   // Whatever is there can be taken off, and what's off counts as left.
   spec was = old @bays[at]
   claim if change is :lift_off { @bays[at] == Bay { base: was.base } }
-  claim if change is :thin and was.depth > min_depth { @bays[at].depth == was.depth - 1 }
-  claim if change is :remove_ballast and was.ballast > 0 { @bays[at].ballast == was.ballast - 1 }
+  claim if change is :thin and was.depth > min_depth {
+    @bays[at] == Bay { ..was, depth: was.depth - 1 }
+  }
+
+  claim if change is :remove_ballast and was.ballast > 0 {
+    @bays[at] == Bay { ..was, ballast: was.ballast - 1 }
+  }
+
+  // A bay can be moved anywhere between the ships and the crane's reach, with all that's on it.
+  spec height = was.base + was.depth + was.ballast
+  claim if change is :raise and height < ceiling { @bays[at] == Bay { ..was, base: was.base + 1 } }
+  claim if change is :lower and was.base > @gorge.headroom(at) {
+    @bays[at] == Bay { ..was, base: was.base - 1 }
+  }
 
   // The supplies can be used to the last measure, wherever the crane can reach.
   spec stone = (old self).stone_left()
   spec ballast = (old self).ballast_left()
-  spec has_room = was.is_laid() and was.top() < ceiling
-  claim if change is :thicken and has_room and stone > 0 { @bays[at].depth == was.depth + 1 }
-  claim if change is :add_ballast and has_room and ballast > 0 {
-    @bays[at].ballast == was.ballast + 1
+  spec has_room = was.depth > 0 and height < ceiling
+  claim if change is :thicken and has_room and stone > 0 {
+    @bays[at] == Bay { ..was, depth: was.depth + 1 }
   }
 
-  claim if change is :lay and was.top() + usual_depth <= ceiling and stone >= min_depth {
-    @bays[at].is_laid()
+  claim if change is :add_ballast and has_room and ballast > 0 {
+    @bays[at] == Bay { ..was, ballast: was.ballast + 1 }
+  }
+
+  claim if change is :lay and height + usual_depth <= ceiling and stone >= min_depth {
+    @bays[at].depth > 0 and @bays[at].base == was.base and @bays[at].ballast == was.ballast
   }
 
   before = @bays[at]

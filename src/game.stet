@@ -53,6 +53,18 @@ pub fn Game.act(edit self, action: Action) {
     if level != old @level { identical(@designs[level], kept) }
   }
 
+  // Within its gorge, building changes only the selected bay.
+  claim every at, kept in old @designs[@level].bays {
+    if at != old @cursor { @designs[old @level].bays.get(at) == kept }
+  }
+
+  // Pulling the scaffolding, and trying to build while it's out, leave the player's place alone.
+  spec is_pull = action is :go_on and old @trial is none
+  spec is_ignored = action is :left | :right | :change(_) and old @trial is not none
+  claim if is_pull or is_ignored {
+    @trial is not none and @level == old @level and @cursor == old @cursor
+  }
+
   // One key brings the scaffolding back, in the same gorge and with the same bay selected.
   claim if action is :restore {
     @trial is none and @level == old @level and @cursor == old @cursor

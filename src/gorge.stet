@@ -44,6 +44,9 @@ pub fn Gorge.headroom(self, bay: Size) -> Int {
     if ship.first <= bay <= ship.last { result >= ship.mast }
   }
 
+  claim result == lowest_base
+    or any ship in @ships { ship.first <= bay <= ship.last and result == ship.mast }
+
   @ships.filter(ship => ship.first <= bay <= ship.last).map(ship => ship.mast).max()
     else lowest_base
 }
