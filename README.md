@@ -7,8 +7,9 @@ clear and a loaded cart to carry.
     stet build
     tmp/main
 
-It fills any window from 40 by 13 up, and looks best from 80 by 24 with 24-bit color. To win the
-first gorge, hold Space until every bay has a block, and press Enter.
+It fills any window from 40 by 13 up, and looks best from 80 by 24 with 24-bit color. A narrower one
+cuts long messages short, and in a shorter one Page Down scrolls the help. To win the first gorge,
+hold Space until every bay has a block, and press Enter.
 
 | Key | What it does |
 |-|-|
@@ -34,8 +35,8 @@ proofs take those definitions as right. Thrust has no upper limit there, so a st
   when it has no gap and some line of thrust passes through every joint.
 - **The line.** If there's no gap, the verdict's line is the best there is, and is marked as
   escaping at just the joints where it does. If the arch falls, the verdict names three or four of
-  those joints for the arrows, each with the side that the line leaves by. The proof stops at the
-  verdict, before anything is drawn.
+  those joints for the arrows, each with the side that the line leaves by, up and down in turn. The
+  proof stops at the verdict, before anything is drawn.
 - **The margin.** A verdict's percentage can be spared, and 1% more can't.
 - **The cart.** A gorge is marked as bridged only if its design stands by itself and holds that
   gorge's cart at every place between the banks, including any fraction of the way from one step to
@@ -43,8 +44,9 @@ proofs take those definitions as right. Thrust has no upper limit there, so a st
 - **The supplies.** No design holds more stone or ballast than its gorge provides, and what's
   counted as left is the supply less what's in the arch. A block can always be lifted off or thinned
   to 2, and its ballast taken off. Within the crane's reach, the last measure of each can be used.
-- **Building.** The middle of every block stays clear of the masts and within the crane's reach. A
-  change that's refused changes nothing, and one that's made changes only its own bay and gorge.
+- **Building.** The middle of every block stays clear of the masts and within the crane's reach, and
+  can be raised or lowered anywhere between them. A change that's refused changes nothing, and one
+  that's made changes only the selected bay.
 - **Restoring.** Pulling the scaffolding, the fall and any attempt to build meanwhile leave every
   design as it was. Restoring always returns to building, in the same gorge and bay.
 
@@ -62,7 +64,8 @@ proofs take those definitions as right. Thrust has no upper limit there, so a st
 - What's drawn. Tests read the screen back, and check the place and color of the line, the arrows
   and the marks for gaps, and the place of the stone and the cart. A part of the line that's
   above or below the window isn't shown, though its arrow is.
-- The line that's shown across a gap, the keys, the messages and the fall.
+- That what the hint after a fall says to do helps at the arrows that it names.
+- The line that's shown across a gap, the keys, the other messages and the fall.
 - That a panic during a trial doesn't end the game or lose the design.
 
 ## The code
