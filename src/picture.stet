@@ -36,8 +36,7 @@ pub fn Rgb.color(self) -> tui.Color { :rgb(@red, @green, @blue) }
 // A character that's shown in place of a cell's samples.
 data Mark { char: Char, color: Rgb, background: Rgb }
 
-// `ink` is shown if there's no color, and is usually that of the middle sample.
-data Cell { samples: [Rgb; 8], ink: Char = ' ', mark: Mark? = none }
+data Cell { samples: [Rgb; 8], mark: Mark? = none }
 
 pub type Picture { pub readonly columns: Size, pub readonly rows: Size, cells: List<Cell> }
 
@@ -53,14 +52,19 @@ pub fn Picture.paint_column(edit self, column: Int, low: F64, high: F64, shade: 
   if not 0 <= column < @columns { return }
   height = @rows * samples_per_row
   (first, end) = (first_past(low, height), first_past(high, height))
-  is_thin = first + (middle_sample - first).floor_mod(samples_per_row) >= end
   for y in first..end {
     edit cell = @cells[y / samples_per_row * @columns + column]
-    color = shade(y)
-    cell.samples[y % samples_per_row] = color
+    cell.samples[y % samples_per_row] = shade(y)
     cell.mark = none
-    is_nearest = color.must_show and is_thin and y == (first + end) / 2
-    if y % samples_per_row == middle_sample or is_nearest { cell.ink = color.ink }
+  }
+
+  // A cell without color shows its middle sample, so a part that misses them all inks the nearest.
+  next_middle = first + (middle_sample - first).floor_mod(samples_per_row)
+  if first < end <= next_middle {
+    y = (first + end) / 2
+    edit cell = @cells[y / samples_per_row * @columns + column]
+    painted = cell.samples[y % samples_per_row]
+    if painted.must_show { cell.samples[middle_sample].ink = painted.ink }
   }
 }
 
@@ -150,10 +154,11 @@ pub fn Picture.show(self, edit frame: Frame) {
 pub fn Picture.show_without_color(self, edit frame: Frame) {
   for at, cell in @cells {
     (column, row) = (at % @columns, @rows - 1 - at / @columns)
+    ink = cell.samples[middle_sample].ink
     if cell.mark is some(mark) {
-      frame.put(column, row, "{mark.char}", Style { reverse: cell.ink is '▒' | '▓' })
+      frame.put(column, row, "{mark.char}", Style { reverse: ink is '▒' | '▓' })
     } else {
-      frame.put(column, row, "{cell.ink}", Style {})
+      frame.put(column, row, "{ink}", Style {})
     }
   }
 }
