@@ -1,26 +1,18 @@
 # Notes
 
 ## Open questions about the spec
-- Stone that can't be crushed makes any flat row of blocks stand, under any load. Should that win?
-  Here it can't be built: each gorge has a ship whose mast the arch has to clear.
-- Should progress be kept between runs? The spec doesn't say so, so nothing is saved, and every
-  gorge is open from the start.
-- Should `q` ask first? It's next to `a` and `w`, and ends the game at once, with every design.
-- Should a block's corners have to clear a mast too? Only its middle does, so an oddly shaped arch
-  can stand with a corner through the tip of the mast.
-- Should the view zoom out to follow a line that leaves the window? That takes a badly misshapen
-  arch, and today the arrow waits at the window's edge.
-- Should a steep road stop the cart? It climbs any slope, even a wall of ballast.
-- Should messages wrap in a window under 80 columns? They're cut short, to leave the rows for the
-  gorge.
+None.
 
 ## Rules that must always hold
 1. If any line of thrust fits inside my arch, it stands. If none does, it falls.
 2. When it falls, I'm shown the best line there is, and the places where that line escapes.
-3. I never get more stone or ballast than the gorge provides, and what I take off comes back.
+3. No key and no save gets me more stone or ballast than the gorge provides, and what I take off
+   comes back.
 4. Every gorge can be bridged with the stone provided.
 5. After a collapse, one key gives me my design back exactly as it was.
 6. The cart gets across only if the arch holds it at every point on the way.
+7. My best is always a real bridge for its gorge, and only a better one ever replaces it.
+8. Undo, redo, `g` and reopening each give a design back exactly as it was.
 
 ## Other rules that a player would notice
 - A block has upright sides, and slopes toward its neighbors. The line has to pass through the part
@@ -40,4 +32,27 @@
 - The middle of a block can't go below a ship's mast or near the water, and neither it nor its
   ballast can go above the crane's reach. A sloping block's corners can.
 - The bar of keys always offers help and quitting. A narrow window drops other keys to make room.
-- Each gorge keeps its design, and stays marked as bridged, until the program ends.
+- Each gorge has a ship, so a flat row, which would stand under any load, can't be built.
+- Every gorge is open from the start. The view doesn't zoom to follow a line that leaves it.
+- Each gorge has its own history of changes, of any length, which lasts until the program ends. A
+  key that changes no design isn't a step, and a new change drops what could be redone.
+- Undoing or redoing a change selects its bay. `c` and `g` are one change each, and leave the
+  selection alone, even when they're undone or redone.
+- `u`, `y`, `c` and `g` do nothing while the scaffolding is out, and otherwise say so if there's
+  nothing to do.
+- A won trial's design becomes the gorge's best if there's none, if it shows a higher percentage to
+  spare, or if it shows the same with less stone and ballast together. On a full tie the old one
+  stays.
+- "19% short" is the share by which every joint would have to deepen about its middle for a line to
+  fit, with the cart at its worst place on the whole crossing, rounded up. It's shown after a fall
+  by hinges, for as long as the arrows stay.
+- While I build, the chosen bay's height (its underside), depth and ballast are shown as numbers.
+  Those, the shortfall and the whole of a waiting cart can be seen in any window from 80 by 24 up.
+- The save has each gorge's design and best, and the gorge that I'm in. The game reopens there, with
+  the scaffolding up and the first bay selected. A best's percentage comes from its design.
+- The save is written within a second of any change, and when the game ends. Being killed at any
+  moment leaves one that opens.
+- A save is refused, and left untouched, if it can't be read, breaks a rule of building, has a best
+  that isn't a bridge, or is in use by another game.
+- If writing fails, play goes on, and the screen says "Not saved" until a write succeeds. Only then
+  does `q` warn, and need a second press.
