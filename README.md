@@ -19,6 +19,8 @@ hold Space until every bay has a block, and press Enter.
 | `+` `-` | thicken or thin it |
 | `b` `v` | pile ballast on it, or take some off |
 | `x` | lift it off |
+| `u` `y` | undo or redo a change to this gorge |
+| `c` | clear the gorge |
 | Enter | pull the scaffolding, or go on from an arch that stands |
 | `r` | restore the design |
 | `n` `p` | go to the next or previous gorge |

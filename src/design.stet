@@ -22,6 +22,9 @@ pub table Refusal | message: Str {
   too_thin        | "A block can't be cut any thinner."
   too_high        | "The crane can't reach any higher."
   too_low         | "Any lower, and it would be in the way of the ships."
+  no_past         | "There's nothing to undo."
+  no_future       | "There's nothing to redo."
+  already_clear   | "There's nothing to clear."
 }
 
 pub type Design { pub readonly gorge: Gorge, pub readonly bays: List<Bay> }

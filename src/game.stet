@@ -1,12 +1,14 @@
 // The whole game, and what the player can do to it. It knows nothing about the screen or the keys.
 import ./arch { Verdict }
-import ./design { Change, Design, Refusal }
+import ./design { Bay, Change, Design, Refusal }
 import ./gorges
+import ./history { History, Way, leads }
 import ./statics { is_bridge }
 import ./trial { Trial }
 
 pub type Game {
-  pub readonly designs: List<Design>,  // one for each gorge
+  pub readonly designs: List<Design>,     // one for each gorge
+  pub readonly histories: List<History>,  // likewise
   pub readonly level: Size = 0,
   pub readonly cursor: Size = 0,               // the selected bay
   pub readonly refusal: Refusal? = none,       // why the last action did nothing
@@ -19,6 +21,12 @@ pub type Game {
   claim @level < @designs.size
   claim if @trial is some(current) { identical(current.design, @designs[@level]) }
 
+  // Each design, and all that it can be taken back to, is for its own gorge, with its supplies.
+  claim @designs.size == gorges.all.size and @histories.size == @designs.size
+  claim every level, design in @designs {
+    identical(design.gorge, gorges.all[level]) and @histories[level].is_for(design)
+  }
+
   // A gorge is only marked as bridged while its design is a bridge, and it then stays marked.
   claim every pub method {
     @bridged.has_all(old @bridged) and every level in @bridged {
@@ -30,6 +38,8 @@ pub type Action =
   | left
   | right
   | change(Change)
+  | travel(Way)
+  | clear
   | go_on  // pulls the scaffolding, or leaves a gorge that's been bridged
   | restore
   | previous_gorge
@@ -38,29 +48,68 @@ pub type Action =
 pub fn Game.new() -> Game {
   claim result.bridged.is_empty()
 
-  Game { designs: gorges.all.map(site => Design.new(site)) }
+  Game {
+    designs: gorges.all.map(site => Design.new(site)),
+    histories: gorges.all.map(_ => History.new()),
+  }
 }
 
 pub fn Game.design(self) -> read Design { @designs[@level] }
 
 pub fn Game.act(edit self, action: Action) {
   // Only building changes a design, and nothing can be built while the scaffolding is out.
-  claim if action is not :change(_) or old @trial is not none { identical(@designs, old @designs) }
+  spec is_building = action is :change(_) | :travel(_) | :clear
+  claim if not is_building or old @trial is not none {
+    identical(@designs, old @designs) and identical(@histories, old @histories)
+  }
 
   // Building in one gorge leaves the others as they were.
   claim @designs.size == (old @designs).size
   claim every level, kept in old @designs {
-    if level != old @level { identical(@designs[level], kept) }
+    if level != old @level {
+      identical(@designs[level], kept) and identical(@histories[level], (old @histories)[level])
+    }
   }
 
-  // Within its gorge, building changes only the selected bay.
-  claim every at, kept in old @designs[@level].bays {
-    if at != old @cursor { @designs[old @level].bays.get(at) == kept }
+  // Within its gorge, a change to a bay changes only the selected one.
+  spec was = old @designs[@level]
+  claim every at, kept in was.bays {
+    if action is :change(_) and at != old @cursor { @designs[old @level].bays.get(at) == kept }
+  }
+
+  // A key that changes the design is one step, and drops what could be redone. No other key is.
+  spec earlier = old @histories[@level]
+  claim if action is :change(_) | :clear {
+    later = @histories[old @level]
+    bay: Size? = if action is :change(_) { old @cursor } else { none }
+    if @design().bays == was.bays {
+      identical(later, earlier)
+    } else {
+      leads(later.past, was, bay, earlier.past) and later.future is none
+    }
+  }
+
+  // Undo gives back the last step's design and selects its bay, and keeps this one to be redone.
+  // Redo does the same the other way.
+  claim if action is :travel(way) and old @trial is none {
+    later = @histories[old @level]
+    if earlier.toward(way) is some(step) {
+      identical(@design(), step.design)
+        and @cursor == (step.bay else old @cursor)
+        and identical(later.toward(way), step.next)
+        and leads(later.away_from(way), was, step.bay, earlier.away_from(way))
+    } else {
+      identical(@design(), was) and identical(later, earlier) and @refusal is not none
+    }
+  }
+
+  claim if action is :clear and old @trial is none {
+    @design().bays == was.gorge.scaffold.map(base => Bay { base }) and @cursor == old @cursor
   }
 
   // Pulling the scaffolding, and trying to build while it's out, leave the player's place alone.
   spec is_pull = action is :go_on and old @trial is none
-  spec is_ignored = action is :left | :right | :change(_) and old @trial is not none
+  spec is_ignored = (action is :left | :right or is_building) and old @trial is not none
   claim if is_pull or is_ignored {
     @trial is not none and @level == old @level and @cursor == old @cursor
   }
@@ -72,10 +121,12 @@ pub fn Game.act(edit self, action: Action) {
 
   @refusal = none
   match action {
-    :left | :right | :change(_) if @trial is not none => {}
+    :left | :right | :change(_) | :travel(_) | :clear if @trial is not none => {}
     :left => if @cursor > 0 { @cursor -= 1 }
     :right => @move_right()
     :change(change) => @change(change)
+    :travel(way) => @travel(way)
+    :clear => @swap_in(Design.new(@design().gorge), :already_clear)
     :previous_gorge => if @level > 0 { @visit(@level - 1) }
     :next_gorge => @visit_next()
     :go_on if @trial is none => @trial = Trial.new(@design())
@@ -99,14 +150,37 @@ fn Game.move_right(edit self) {
 fn Game.change(edit self, change: Change) {
   proved require @trial is none
 
-  @designs[@level].apply(@cursor, change) catch refusal {
-    if refusal is not :already_laid {
-      @refusal = refusal
-      return
-    }
+  var after = copy @designs[@level]
+  after.apply(@cursor, change) catch refusal {
+    if refusal is :already_laid { @move_right() } else { @refusal = refusal }
+    return
   }
 
+  @step_to(after, @cursor)
   if change is :lay { @move_right() }
+}
+
+// Replaces the whole design, as one change.
+fn Game.swap_in(edit self, take design: Design, if_same: Refusal) {
+  proved require @trial is none and identical(design.gorge, @design().gorge)
+
+  if design.bays == @design().bays { @refusal = if_same } else { @step_to(design, none) }
+}
+
+fn Game.step_to(edit self, take design: Design, bay: Size?) {
+  proved require @trial is none and identical(design.gorge, @design().gorge)
+
+  @histories[@level].record(replace(edit @designs[@level], design), bay)
+}
+
+fn Game.travel(edit self, way: Way) {
+  proved require @trial is none
+
+  if @histories[@level].travel(way, edit @designs[@level]) is some(step) {
+    @cursor = step.bay else @cursor
+  } else {
+    @refusal = if way is :undo { :no_past } else { :no_future }
+  }
 }
 
 fn Game.visit_next(edit self) {

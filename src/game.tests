@@ -1,6 +1,59 @@
+import random
+
 // A game with two blocks laid, and a trial of them in which every tick panics.
 pub fn broken() -> Game {
   var state = Game.new()
   for _ in 0..2 { state.act(:change(:lay)) }
   Game { ..state, trial: trial.broken(state.design()) }
+}
+
+// A plain history: every design so far with the bay that changed to make it, and a place in them.
+data Timeline { versions: List<(List<Bay>, Size?)>, at: Size = 0 }
+
+test "undo and redo agree with a plain list of versions for each gorge" (seed: u32) {
+  var rng = random.new(seed), state = Game.new()
+  var timelines = state.designs.map(design => Timeline { versions: [(design.bays, none)] })
+  others = [Action.left, :right, :clear, :go_on, :restore, :restore, :next_gorge, :previous_gorge]
+  for _ in 0..120 {
+    action: Action = match rng.below(3) {
+      0 => :change(if rng.chance(0.4) { :lay } else { Change.all[rng.below(Change.all.size)] })
+      1 => :travel(if rng.chance(0.6) { :undo } else { :redo })
+      else => others[rng.below(others.size)]
+    }
+
+    (level, cursor, is_up) = (state.level, state.cursor, state.trial is none)
+    state.act(action)
+    edit line = timelines[level]
+    bays = state.designs[level].bays
+    if action is :travel(way) and is_up {
+      changed = if way is :undo { line.at } else { line.at + 1 }
+      is_possible = 1 <= changed < line.versions.size
+      expect is_possible == (state.refusal is none)
+      expect state.cursor == if is_possible { line.versions[changed].1 else cursor } else { cursor }
+      if is_possible {
+        line.at = if way is :undo { changed - 1 } else { changed }
+      }
+    } else if is_up and bays != line.versions[line.at].0 {
+      line.at += 1
+      line.versions.truncate(line.at)
+      line.versions.push((bays, if action is :change(_) { cursor } else { none }))
+    }
+
+    expect state.designs.map(design => design.bays)
+      == timelines.map(kept => kept.versions[kept.at].0)
+  }
+}
+
+test "a long history can be undone to the start, and redone to the end" {
+  var state = Game.new()
+  for step in 0..20_001 {
+    state.act(:change(if step % 2 == 0 { :raise } else { :lower }))
+  }
+
+  for (way, base) in [(Way.undo, 15), (:redo, 16)] {
+    for _ in 0..20_001 { state.act(:travel(way)) }
+    expect state.refusal is none and state.design().bays[0].base == base
+    state.act(:travel(way))
+    expect state.refusal is not none
+  }
 }

@@ -11,6 +11,7 @@ const keys: List<(Text, Text)> = [
   ("+ -", "thicken or thin it"),
   ("b v", "pile ballast on it, or take some off"),
   ("x", "lift it off"),
+  ("u y c", "undo, redo, or clear the gorge"),
   ("Enter", "pull the scaffolding"),
   ("r", "restore the design"),
   ("n p", "go to the next or previous gorge"),

@@ -29,6 +29,9 @@ table action_for(key: tui.Key) -> Action? {
   :char('-' | '_')                    => :change(:thin)
   :char('b')                          => :change(:add_ballast)
   :char('v')                          => :change(:remove_ballast)
+  :char('u')                          => :travel(:undo)
+  :char('y')                          => :travel(:redo)
+  :char('c')                          => :clear
   :enter                              => :go_on
   :char('r')                          => :restore
   :char('p')                          => :previous_gorge

@@ -78,6 +78,31 @@ test "each gorge keeps its own design" {
   expect player.press(" p").contains("Stone 42/48")
 }
 
+test "u and y undo and redo in each gorge, and select the bay that changed" {
+  var player = Player {}
+  expect player.press("   ").contains("Stone 39/48") and player.state.cursor == 3
+  expect player.press("-").contains("There's no block here yet")
+  expect player.press("u").contains("Stone 42/48") and player.state.cursor == 2
+  expect player.press("nu").contains("nothing to undo")
+  expect player.press("py").contains("Stone 39/48") and player.state.cursor == 2
+
+  screen = player.press("uwy")
+  expect screen.contains("nothing to redo") and screen.contains("Stone 42/48")
+  expect player.press("\rucr").contains("Stone 42/48") and player.state.design().bays[2].base == 23
+}
+
+test "c clears the gorge as one change, and leaves the selection alone" {
+  var player = Player {}
+  expect player.press("c").contains("nothing to clear")
+  _ = player.press("{up}  {left}b")
+  built = copy player.state.designs
+  _ = player.press("c")
+  expect player.state.designs == Game.new().designs and player.state.cursor == 1
+  _ = player.press("c{right}u")
+  expect player.state.designs == built and player.state.cursor == 2
+  expect player.press("{right}y").contains("Stone 48/48") and player.state.cursor == 3
+}
+
 test "Enter pulls the scaffolding, and leads on from an arch that stands" {
   var player = Player {}
   built = player.press(lay_all)
@@ -336,7 +361,7 @@ test "at any size and stage, the bar offers help and quitting, and the help open
     and (bar.contains("Space lay") or bar.contains("restore") or bar.contains("Enter next"))
 
   page = player.press("?")
-  for key in ["← →", "Space", "↑ ↓", "+ -", "b v", "x", "Enter", "r", "n p", "q"] {
+  for key in ["← →", "Space", "↑ ↓", "+ -", "b v", "x", "u y c", "Enter", "r", "n p", "q"] {
     expect page.contains("│ {key}  ")
   }
 }
