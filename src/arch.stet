@@ -200,6 +200,21 @@ pub fn judge(design: Design, cart: Cart?) -> Verdict {
   Verdict { outcome: :hinges(pivots), line }
 }
 
+// The same percentage as a verdict's, but for an arch that falls too, whose margin is negative.
+pub fn margin_with(design: Design, cart: Cart?) -> Int {
+  proved require not has_gap(design)
+
+  spec load = load_of(cart)
+  claim can_spare(design, load, result) and not can_spare(design, load, result + 1)
+
+  joints = joints_of(design, cart)
+  analysis = thrust.analyze(joints)
+  percent = margin_of(analysis.stray)
+  proof can_spare_up_to(design, load, joints, analysis, percent)
+  proof can_spare_up_to(design, load, joints, analysis, percent + 1)
+  percent
+}
+
 // No line can cross an open joint, but the one that's shown is aimed through the opening.
 fn joints_of(design: Design, cart: Cart?) -> List<Joint> {
   proved require design.bays.all(bay => bay.depth > 0)
@@ -221,7 +236,9 @@ fn joints_of(design: Design, cart: Cart?) -> List<Joint> {
 }
 
 // This rounds down.
-fn margin_of(stray: Stray) -> Int { Int(100 * (stray.room - stray.offset) / stray.room) }
+fn margin_of(stray: Stray) -> Int {
+  Int((100 * (stray.room - stray.offset)).floor_div(stray.room))
+}
 
 fn crossing(line: Line, at: Size, joint: Joint, shared: Face) -> Crossing {
   scaled = line.scaled_height(at, joint)

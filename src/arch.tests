@@ -103,6 +103,10 @@ fn check_verdict(design: Design, cart: Cart) {
   expect model.has_line_within(joints, share + 1, precision)
   expect not model.has_line_within(joints, share - 1, precision)
 
+  percent = margin_with(design, cart)
+  expect model.has_line_within(joints, 100 - percent, 100)
+  expect not model.has_line_within(joints, 99 - percent, 100)
+
   if verdict.outcome is :hinges(pivots) {
     expect 3 <= pivots.size <= 4
     for at, pivot in pivots {

@@ -61,7 +61,7 @@ proof fn can_spare_up_to(
   analysis: Analysis,
   percent: Int,
 ) {
-  require describes(joints, design, load), is_solved(joints, analysis), 0 <= percent <= 101
+  require describes(joints, design, load), is_solved(joints, analysis), -(1 << 43) <= percent <= 101
   claim can_spare(design, load, percent)
     == (analysis.stray.offset * 100 <= (100 - percent) * analysis.stray.room)
 

@@ -7,6 +7,7 @@ part statics_proof
 import ./arch { Cart, Crossing }
 import ./design { Bay, Design }
 import ./gorge { bay_width }
+import ./road { run_up }
 import ./thrust { AnyLine, Line, Stray, exact }
 
 // A spec function needs a value even for a bay that isn't there.
@@ -115,7 +116,7 @@ pub spec fn keeps_within(
   }
 }
 
-// Some line would still fit if every joint lost this much of its depth.
+// Some line would still fit if every joint lost this much of its depth, or gained it if negative.
 pub spec fn can_spare(design: Design, load: Load, percent: Int) -> Bool {
   any line: AnyLine { keeps_within(design, load, line, 100 - percent, 100) }
 }
@@ -160,6 +161,21 @@ pub spec fn escapes(
 // The arch holds a cart of this weight at each step from `first` to `last`.
 pub spec fn holds_steps(design: Design, weight: Int, first: Int, last: Int) -> Bool {
   every x in first..=last { can_stand(design, Load { weight, x }) }
+}
+
+// This much can be spared with a cart of this weight at each step from `first` to `last`.
+pub spec fn spares_steps(design: Design, weight: Int, first: Int, last: Int, percent: Int) -> Bool {
+  every x in first..=last { can_spare(design, Load { weight, x }, percent) }
+}
+
+pub spec fn spares_crossing(design: Design, percent: Int) -> Bool {
+  weight = design.gorge.cart else return can_spare(design, load_of(none), percent)
+  spares_steps(design, weight, -run_up, design.bays.size * bay_width + run_up, percent)
+}
+
+// That much can be spared all the way across, and 1% more can't.
+pub spec fn has_margin(design: Design, percent: Int) -> Bool {
+  spares_crossing(design, percent) and not spares_crossing(design, percent + 1)
 }
 
 // Rule 6. The arch stands by itself, and holds the gorge's cart wherever that is between the banks.

@@ -1,9 +1,10 @@
 // What happens once the scaffolding is pulled, one tick at a time. It has its own copy of the
 // design.
 import ./arch { Cart, Verdict }
+import ./bridge
 import ./design { Design }
 import ./road
-import ./statics { can_stand, holds_steps, is_bridge, load_of }
+import ./statics { can_stand, has_gap, has_margin, holds_steps, is_bridge, load_of }
 import ./wreck { Wreck }
 
 pub const striking_ticks = 30
@@ -21,14 +22,16 @@ pub type Phase =
 pub type Trial {
   pub readonly design: Design,
   pub readonly cart: Cart?,
-  pub readonly verdict: Verdict,         // with the cart where it is now
-  pub readonly least_margin: Int = 100,  // of the verdicts so far
+  pub readonly verdict: Verdict,    // with the cart where it is now
+  pub readonly least_margin: Int?,  // of the whole crossing, or none if there's a gap
   pub readonly phase: Phase = :striking,
   pub readonly age: Size = 0,  // ticks since this phase began
 }
   // The verdict is never out of date.
   claim identical(@verdict, arch.judge(@design, @cart))
   claim @verdict.stands() == can_stand(@design, load_of(@cart))
+  claim (@least_margin is none) == has_gap(@design)
+  claim if @least_margin is some(margin) { has_margin(@design, margin) }
 
   // The cart is the gorge's own, and the arch has held it at every step before this one.
   claim @cart?.weight == @design.gorge.cart
@@ -46,7 +49,12 @@ pub fn Trial.new(take design: Design) -> Trial {
   claim identical(result.design, design)
 
   cart = design.gorge.cart.map(weight => Cart { weight, x: -road.run_up })
-  Trial { cart, verdict: arch.judge(design, cart), design }
+  Trial {
+    cart,
+    verdict: arch.judge(design, cart),
+    least_margin: bridge.least_margin(design),
+    design,
+  }
 }
 
 pub fn Trial.tick(edit self) {
@@ -67,8 +75,7 @@ pub fn Trial.tick(edit self) {
 
 // Acts on the latest verdict. An arch that holds the cart at every step holds it in between too.
 fn Trial.go_on(edit self) {
-  :stands(margin) = @verdict.outcome else return @begin(:straining)
-  @least_margin = min(@least_margin, margin)
+  if not @verdict.stands() { return @begin(:straining) }
   if @cart is some(cart) and cart.x < @design.gorge.span() + road.run_up {
     @cart = Cart { ..cart, x: cart.x + 1 }
     @verdict = arch.judge(@design, @cart)

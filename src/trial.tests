@@ -29,24 +29,29 @@ test "the margin is that of the cart's worst place" {
   design = solutions.bridge(4)
   trial = run_to_end(design)
   expect trial.phase is :standing and trial.cart?.x == design.gorge.span() + road.run_up
-  expect trial.verdict.outcome is :stands(unloaded) and 0 < trial.least_margin < unloaded
+  least = trial.least_margin else panic("there's no gap")
+  expect trial.verdict.outcome is :stands(unloaded) and 0 < least < unloaded
 }
 
-// Runs the trial, and compares how it ends with the second method's verdict at every step. Returns
-// where the cart stopped.
+// Runs the trial, and compares its margin and how it ends with the second method at every step.
+// Returns where the cart stopped.
 fn check_crossing(design: Design) -> Int {
   trial = run_to_end(design)
   Cart { weight, x: stop } = trial.cart else panic("this gorge has a cart")
   places = List.filled_by(design.gorge.span() + 1, x => Cart { weight, x })
+  rows = places.filter_map(cart => model.joints(design, cart))
+  expect rows.is_empty() == (trial.least_margin is none)
+  if trial.least_margin is some(least) {
+    expect rows.all(row => model.has_line_within(row, 100 - least, 100))
+    expect not rows.all(row => model.has_line_within(row, 99 - least, 100))
+  }
+
   if places.first_where(cart => not model.stands(design, cart)) is some(weak) {
     expect trial.phase is :fallen(_) and stop == if weak.x == 0 { -road.run_up } else { weak.x }
     return stop
   }
 
-  rows = places.filter_map(cart => model.joints(design, cart))
   expect trial.phase is :standing and stop == design.gorge.span() + road.run_up
-  expect rows.all(row => model.has_line_within(row, 100 - trial.least_margin, 100))
-  expect not rows.all(row => model.has_line_within(row, 99 - trial.least_margin, 100))
   stop
 }
 

@@ -127,7 +127,8 @@ fn hint(site: Gorge, pivots: [Pivot]) -> Text {
 fn victory(state: Game, current: Trial) -> Text {
   feat = if current.cart is none { "It stands" } else { "The cart is across" }
   finale = if state.bridged.size == state.designs.size { " All gorges bridged!" } else { "" }
-  "{feat}, with {current.least_margin}% of the depth to spare.{finale}"
+  margin = current.least_margin else panic("an arch that stands has no gap")
+  "{feat}, with {margin}% of the depth to spare.{finale}"
 }
 
 const building_keys: List<(Text, Text)> = [
