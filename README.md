@@ -21,6 +21,7 @@ hold Space until every bay has a block, and press Enter.
 | `x` | lift it off |
 | `u` `y` | undo or redo a change to this gorge |
 | `c` | clear the gorge |
+| `g` | get your best bridge for this gorge back |
 | Enter | pull the scaffolding, or go on from an arch that stands |
 | `r` | restore the design |
 | `n` `p` | go to the next or previous gorge |

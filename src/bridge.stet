@@ -1,8 +1,39 @@
-// How well a design carries its gorge's cart, over the whole crossing.
+// How well a design carries its gorge's cart, and which of two bridges is the better.
 import ./arch { Cart }
 import ./design { Design }
 import ./road
-import ./statics { has_gap, has_margin }
+import ./statics { has_gap, has_margin, is_bridge }
+
+// A design that would win its trial, and the percentage that it would show.
+pub type Bridge { pub readonly design: Design, pub readonly margin: Int }
+  claim is_bridge(@design) and has_margin(@design, @margin)
+
+pub fn Bridge.new(take design: Design, margin: Int) -> Bridge {
+  proved require is_bridge(design) and has_margin(design, margin)
+
+  claim identical(result.design, design) and result.margin == margin
+
+  Bridge { design, margin }
+}
+
+pub spec fn weight_of(design: Design) -> Int {
+  design.bays.sum(bay => bay.depth) + design.bays.sum(bay => bay.ballast)
+}
+
+// Rule 7. A design with this margin has more to spare, or the same with less stone and ballast.
+pub spec fn is_better(design: Design, margin: Int, other: Bridge) -> Bool {
+  margin > other.margin or (margin == other.margin and weight_of(design) < weight_of(other.design))
+}
+
+pub fn Bridge.beats(self, other: Bridge) -> Bool {
+  claim result == is_better(@design, @margin, other)
+
+  if @margin == other.margin { @measures() < other.measures() } else { @margin > other.margin }
+}
+
+fn Bridge.measures(self) -> Int {
+  @design.bays.sum(bay => bay.depth) + @design.bays.sum(bay => bay.ballast)
+}
 
 // The percentage of every joint's depth that can be spared, with any cart at its worst place. It's
 // rounded down, and is negative if the joints would have to be deeper. It's none if there's a gap.

@@ -25,6 +25,8 @@ pub table Refusal | message: Str {
   no_past         | "There's nothing to undo."
   no_future       | "There's nothing to redo."
   already_clear   | "There's nothing to clear."
+  no_best         | "There's nothing to do: this gorge has no best bridge yet."
+  already_best    | "There's nothing to do: this is your best bridge already."
 }
 
 pub type Design { pub readonly gorge: Gorge, pub readonly bays: List<Bay> }

@@ -1,21 +1,22 @@
 // The whole game, and what the player can do to it. It knows nothing about the screen or the keys.
 import ./arch { Verdict }
+import ./bridge { Bridge, is_better }
 import ./design { Bay, Change, Design, Refusal }
 import ./gorges
 import ./history { History, Way, leads }
-import ./statics { is_bridge }
 import ./trial { Trial }
 
 pub type Game {
   pub readonly designs: List<Design>,     // one for each gorge
   pub readonly histories: List<History>,  // likewise
+  pub readonly bests: List<Bridge?>,      // likewise
   pub readonly level: Size = 0,
   pub readonly cursor: Size = 0,               // the selected bay
   pub readonly refusal: Refusal? = none,       // why the last action did nothing
   pub readonly trial: Trial? = none,           // none while the scaffolding is up
+  pub readonly is_new_best: Bool = false,      // whether the latest trial changed the best
   pub readonly last_verdict: Verdict? = none,  // in this gorge, to guide the next try
   pub is_help_open: Bool = false,
-  pub readonly bridged: Set<Size> = Set(),  // levels
 }
   // What's on trial is the design in this gorge.
   claim @level < @designs.size
@@ -27,10 +28,21 @@ pub type Game {
     identical(design.gorge, gorges.all[level]) and @histories[level].is_for(design)
   }
 
-  // A gorge is only marked as bridged while its design is a bridge, and it then stays marked.
+  // So is each best.
+  claim @bests.size == @designs.size
+  claim every level, best in @bests {
+    if best is some(kept) { identical(kept.design.gorge, gorges.all[level]) }
+  }
+
+  // A best is never lost. It's only replaced by a better design, which has just won its trial.
   claim every pub method {
-    @bridged.has_all(old @bridged) and every level in @bridged {
-      (old @bridged).has(level) or (level == @level and is_bridge(@designs[level]))
+    every level, before in old @bests {
+      identical(@bests[level], before)
+        or (level == @level
+          and @trial?.phase is some(:standing)
+          and @bests[level] is some(after)
+          and identical(after.design, @designs[level])
+          and if before is some(beaten) { is_better(after.design, after.margin, beaten) })
     }
   }
 
@@ -40,17 +52,19 @@ pub type Action =
   | change(Change)
   | travel(Way)
   | clear
+  | recall_best
   | go_on  // pulls the scaffolding, or leaves a gorge that's been bridged
   | restore
   | previous_gorge
   | next_gorge
 
 pub fn Game.new() -> Game {
-  claim result.bridged.is_empty()
+  claim result.bests.all(best => best is none)
 
   Game {
     designs: gorges.all.map(site => Design.new(site)),
     histories: gorges.all.map(_ => History.new()),
+    bests: List.filled(gorges.all.size, none),
   }
 }
 
@@ -58,7 +72,7 @@ pub fn Game.design(self) -> read Design { @designs[@level] }
 
 pub fn Game.act(edit self, action: Action) {
   // Only building changes a design, and nothing can be built while the scaffolding is out.
-  spec is_building = action is :change(_) | :travel(_) | :clear
+  spec is_building = action is :change(_) | :travel(_) | :clear | :recall_best
   claim if not is_building or old @trial is not none {
     identical(@designs, old @designs) and identical(@histories, old @histories)
   }
@@ -79,7 +93,7 @@ pub fn Game.act(edit self, action: Action) {
 
   // A key that changes the design is one step, and drops what could be redone. No other key is.
   spec earlier = old @histories[@level]
-  claim if action is :change(_) | :clear {
+  claim if action is :change(_) | :clear | :recall_best {
     later = @histories[old @level]
     bay: Size? = if action is :change(_) { old @cursor } else { none }
     if @design().bays == was.bays {
@@ -107,6 +121,12 @@ pub fn Game.act(edit self, action: Action) {
     @design().bays == was.gorge.scaffold.map(base => Bay { base }) and @cursor == old @cursor
   }
 
+  claim identical(@bests, old @bests)
+  claim if action is :recall_best and old @trial is none {
+    @cursor == old @cursor
+      and @design().bays == if @bests[@level] is some(best) { best.design.bays } else { was.bays }
+  }
+
   // Pulling the scaffolding, and trying to build while it's out, leave the player's place alone.
   spec is_pull = action is :go_on and old @trial is none
   spec is_ignored = (action is :left | :right or is_building) and old @trial is not none
@@ -121,15 +141,16 @@ pub fn Game.act(edit self, action: Action) {
 
   @refusal = none
   match action {
-    :left | :right | :change(_) | :travel(_) | :clear if @trial is not none => {}
+    :left | :right | :change(_) | :travel(_) | :clear | :recall_best if @trial is not none => {}
     :left => if @cursor > 0 { @cursor -= 1 }
     :right => @move_right()
     :change(change) => @change(change)
     :travel(way) => @travel(way)
     :clear => @swap_in(Design.new(@design().gorge), :already_clear)
+    :recall_best => @recall_best()
     :previous_gorge => if @level > 0 { @visit(@level - 1) }
     :next_gorge => @visit_next()
-    :go_on if @trial is none => @trial = Trial.new(@design())
+    :go_on if @trial is none => (@trial, @is_new_best) = (Trial.new(@design()), false)
     :go_on => if @is_standing() { @visit_next() }
     :restore => if @trial.take() is some(ended) { @last_verdict = ended.verdict }
   }
@@ -158,6 +179,16 @@ fn Game.change(edit self, change: Change) {
 
   @step_to(after, @cursor)
   if change is :lay { @move_right() }
+}
+
+fn Game.recall_best(edit self) {
+  proved require @trial is none
+
+  if @bests[@level] is some(best) {
+    @swap_in(best.design, :already_best)
+  } else {
+    @refusal = :no_best
+  }
 }
 
 // Replaces the whole design, as one change.
@@ -196,8 +227,16 @@ fn Game.visit(edit self, level: Size) {
 pub fn Game.tick(edit self) {
   // However the arch falls, the design is left alone.
   claim identical(@designs, old @designs) and @level == old @level and @cursor == old @cursor
-  claim if @is_standing() { @bridged.has(@level) }
+
+  // Once a trial is won, the gorge has a best that's at least as good.
+  claim if @trial is some(won) and won.phase is :standing {
+    @bests[@level] is some(best)
+      and won.least_margin is some(margin)
+      and not is_better(won.design, margin, best)
+  }
 
   if edit @trial is some(current) { current.tick() }
-  if @is_standing() { @bridged.add(@level) }
+  won = @trial?.bridge() else return
+  if @bests[@level] is some(best) and not won.beats(best) { return }
+  (@bests[@level], @is_new_best) = (won, true)
 }

@@ -11,7 +11,7 @@ const keys: List<(Text, Text)> = [
   ("+ -", "thicken or thin it"),
   ("b v", "pile ballast on it, or take some off"),
   ("x", "lift it off"),
-  ("u y c", "undo, redo, or clear the gorge"),
+  ("u y c g", "undo, redo, clear, get your best bridge back"),
   ("Enter", "pull the scaffolding"),
   ("r", "restore the design"),
   ("n p", "go to the next or previous gorge"),
@@ -32,7 +32,7 @@ pub fn show() -> Bool {
     ui.column(
       () => for (key, purpose) in keys {
         ui.row(() => {
-          ui.label(key, key_style, width: :fixed(8))
+          ui.label(key, key_style, width: :fixed(9))
           ui.label(purpose)
         })
       }

@@ -183,8 +183,8 @@ fn Game.pull(edit self) {
   while @trial?.phase is some(:striking | :crossing) { @tick() }
 }
 
-// The smallest window, the usual one and a large one, less the three rows of text.
-const sizes: List<(Size, Size)> = [(40, 10), (80, 21), (150, 45)]
+// The smallest window, the usual one and a large one, less the four rows of text.
+const sizes: List<(Size, Size)> = [(40, 9), (80, 20), (150, 45)]
 
 test "the line and its arrows are drawn where the verdict puts them, before and after the fall" {
   var state = as_laid(each(0..8))
@@ -200,11 +200,11 @@ test "the line follows the cart across" {
   state.act(:go_on)
   for _ in 0..each(60, 100, 140) { state.tick() }
   expect state.trial?.phase is some(:crossing)
-  check_verdict_shown(state, 80, 21)
+  check_verdict_shown(state, 80, 20)
 
   // The hub is drawn over the place that was judged, though it leans with the road.
   cart = state.trial?.cart else panic("this gorge has a cart")
-  hubs = screen_of(state, 80, 21).cells.filter(cell => cell.char is '+' | '×')
+  hubs = screen_of(state, 80, 20).cells.filter(cell => cell.char is '+' | '×')
   expect hubs.size == 1 and (hubs[0].middle.x - F64(cart.x)).abs() < 2.0
 }
 
@@ -213,7 +213,7 @@ test "the arrows are in the same places on the restored design" {
   state.pull()
   verdict = state.trial?.verdict else panic("the scaffolding is up")
   state.act(:restore)
-  check_arrows(screen_of(state, 80, 21), verdict)
+  check_arrows(screen_of(state, 80, 20), verdict)
 }
 
 test "an arrow that's down by the river stays on the restored design" {
@@ -221,7 +221,7 @@ test "an arrow that's down by the river stays on the restored design" {
   for _ in 0..5 { state.change_bay(0, :lower) }
   state.pull()
   state.act(:restore)
-  expect screen_of(state, 80, 21).cells.count(cell => cell.is_arrow()) == 4
+  expect screen_of(state, 80, 20).cells.count(cell => cell.is_arrow()) == 4
 }
 
 test "a narrow escape at the left cliff is red even in the smallest window" {
@@ -229,7 +229,7 @@ test "a narrow escape at the left cliff is red even in the smallest window" {
   state.change_bay(3, :raise)
   state.pull()
   expect state.trial is some(current) and current.verdict.line[0].escapes
-  check_verdict_shown(state, 40, 10)
+  check_verdict_shown(state, 40, each(9, 10))
 }
 
 test "an X marks each gap" {
@@ -269,14 +269,14 @@ test "any verdict is drawn truly, in a window of any size" (seed: u32) {
   }
 
   state.pull()
-  check_verdict_shown(state, 40 + rng.below(50), 10 + rng.below(15))
+  check_verdict_shown(state, 40 + rng.below(50), 9 + rng.below(16))
 }
 
 test "nothing hides the line or a mark, before the fall, after it or while rebuilding" (seed: u32) {
   set_time_limit(120s)
   var rng = random.new(seed)
   var state = bridge(rng.below(8))
-  (columns, rows) = (40 + rng.below(50), 10 + rng.below(15))
+  (columns, rows) = (40 + rng.below(50), 9 + rng.below(16))
 
   // Lowering the blocks at one end takes the line and the marks down to the river.
   (last, is_left) = (state.design().bays.size - 1, rng.chance(0.5))
@@ -310,7 +310,7 @@ test "without color, any window shows each block and the selection" (seed: u32) 
     state.change_bay(rng.below(count), Change.all[rng.below(Change.all.size)])
   }
 
-  screen = screen_of(state, 40 + rng.below(50), 10 + rng.below(15), has_color: false)
+  screen = screen_of(state, 40 + rng.below(50), 9 + rng.below(16), has_color: false)
   for at, bay in state.design().bays {
     cells = screen.cells.filter(cell => F64(4 * at) < cell.middle.x < F64(4 * at + 4))
     expect cells.any(cell => cell.char is '█' | 'v') == (at == state.cursor)

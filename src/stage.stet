@@ -17,7 +17,7 @@ const max_stretch = 1.35
 pub type Stage { picture: Picture, left_cliff: F64, x_scale: F64, y_scale: F64 }
 
 pub fn min_columns(bays: Size) -> Int { 2 * (bays + min_bank_columns) }
-pub const min_rows = 10
+pub const min_rows = 9
 
 // Every bay gets the same whole number of columns, so that joints fall between cells.
 pub fn Stage.new(columns: Size, rows: Size, bays: Size) -> Stage {

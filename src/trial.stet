@@ -1,7 +1,7 @@
 // What happens once the scaffolding is pulled, one tick at a time. It has its own copy of the
 // design.
 import ./arch { Cart, Verdict }
-import ./bridge
+import ./bridge { Bridge }
 import ./design { Design }
 import ./road
 import ./statics { can_stand, has_gap, has_margin, holds_steps, is_bridge, load_of }
@@ -93,6 +93,16 @@ fn Trial.begin(edit self, take phase: Phase) {
   }
 
   (@phase, @age) = (phase, 0)
+}
+
+// None unless the trial has been won.
+pub fn Trial.bridge(self) -> Bridge? {
+  claim (result is not none) == (@phase is :standing)
+  claim if result is some(won) {
+    identical(won.design, @design) and won.margin == @least_margin
+  }
+
+  if @phase is :standing { Bridge.new(@design, try @least_margin) } else { none }
 }
 
 pub fn Trial.is_cart_on_arch(self) -> Bool { @cart is some(cart) and cart.is_on_arch(@design) }

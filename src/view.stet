@@ -32,6 +32,7 @@ table action_for(key: tui.Key) -> Action? {
   :char('u')                          => :travel(:undo)
   :char('y')                          => :travel(:redo)
   :char('c')                          => :clear
+  :char('g')                          => :recall_best
   :enter                              => :go_on
   :char('r')                          => :restore
   :char('p')                          => :previous_gorge
@@ -53,6 +54,7 @@ pub fn show(edit state: Game, has_color: Bool = true) {
   })
 
   title_bar(state)
+  readout(state)
   time = ui.elapsed()
   ui.canvas((edit frame) => {
     if frame.columns >= stage.min_columns(state.design().bays.size)
@@ -73,12 +75,18 @@ fn title_bar(state: Game) {
   design = state.design()
   site = design.gorge
   ui.row(() => {
-    done = if state.bridged.has(state.level) { " (bridged)" } else { "" }
+    done = if state.bests[state.level] is some(best) { " (best {best.margin}%)" } else { "" }
     ui.label(" {state.level + 1}/{state.designs.size} {site.name}{done}", heading, width: :fill)
     if site.cart is some(weight) { ui.label("  Cart {weight}") }
     ui.label("  Stone {design.stone_left()}/{site.stone}")
     ui.label("  Ballast {design.ballast_left()}/{site.ballast} ")
   })
+}
+
+// The row under the title has what there's no room for beside a message.
+fn readout(state: Game) {
+  is_all_won = state.is_standing() and state.bests.all(best => best is not none)
+  ui.label(if is_all_won { " All gorges bridged!" } else { " " }, good_news)
 }
 
 fn status(state: Game) -> (Text, Style) {
@@ -126,9 +134,9 @@ fn hint(site: Gorge, pivots: [Pivot]) -> Text {
 
 fn victory(state: Game, current: Trial) -> Text {
   feat = if current.cart is none { "It stands" } else { "The cart is across" }
-  finale = if state.bridged.size == state.designs.size { " All gorges bridged!" } else { "" }
+  record = if state.is_new_best { " New best!" } else { "" }
   margin = current.least_margin else panic("an arch that stands has no gap")
-  "{feat}, with {margin}% of the depth to spare.{finale}"
+  "{feat}, with {margin}% of the depth to spare.{record}"
 }
 
 const building_keys: List<(Text, Text)> = [

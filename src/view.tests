@@ -111,8 +111,58 @@ test "Enter pulls the scaffolding, and leads on from an arch that stands" {
 
   screen = player.wait(60)
   expect screen.contains("It stands, with 81% of the depth to spare.")
-  expect has_line(screen) and not screen.contains("┃") and screen.contains("(bridged)")
+  expect has_line(screen) and not screen.contains("┃") and screen.contains("(best 81%)")
   expect player.press("\r").contains("2/8 Abbot's Leap")
+}
+
+// Pulls the scaffolding, and returns the text on the screen once the trial has ended.
+fn Player.pull(edit self) -> Text {
+  _ = @press("\r")
+  @wait(600)
+}
+
+fn shows(screen: Str, texts: [Str]) -> Bool { texts.all(text => screen.contains(text)) }
+
+test "a higher percentage is a new best, a lower one isn't, and g brings the best back" {
+  var player = Player {}
+  _ = player.press(lay_all)
+  expect shows(player.pull(), ["81% of the depth to spare. New best!", "(best 81%)"])
+  _ = player.press("r{left.repeat(9)}-")
+  expect shows(player.pull(), ["83% of the depth to spare. New best!", "(best 83%)"])
+  _ = player.press("ru")
+  screen = player.pull()
+  expect shows(screen, ["81% of the depth", "(best 83%)"]) and not screen.contains("New best")
+
+  expect shows(player.press("r{right}c"), ["Stone 48/48", "(best 83%)"])
+  expect player.press("g").contains("Stone 13/48") and player.state.design().bays[2].depth == 2
+  expect player.press("u").contains("Stone 48/48")
+  expect player.press("u").contains("Stone 12/48") and player.state.cursor == 3
+}
+
+test "at the same percentage the lighter bridge is best, and on a full tie the old one stays" {
+  var player = Player {}
+  _ = player.press("{lay_all}b")
+  expect player.pull().contains("81% of the depth to spare. New best!")
+  _ = player.press("rv+")
+  screen = player.pull()
+  expect screen.contains("81% of the depth") and not screen.contains("New best")
+
+  expect shows(player.press("rg"), ["Stone 12/48", "Ballast 11/12"])
+  _ = player.press("v")
+  expect player.pull().contains("81% of the depth to spare. New best!")
+  expect player.press("rg").contains("nothing to do")
+  expect player.press("u").contains("Ballast 11/12")
+}
+
+test "g says so if there's no best, and does nothing while the scaffolding is out" {
+  var player = Player {}
+  expect player.press("g").contains("no best bridge yet")
+  _ = player.press(lay_all)
+  _ = player.pull()
+  _ = player.press("rxwu\r")
+  before = copy player.state
+  expect not player.press(each("u", "y", "c", "g")).contains("nothing to")
+  expect player.state.designs == before.designs and player.state.histories == before.histories
 }
 
 test "a margin that's a whole percentage isn't rounded down any further" {
@@ -130,7 +180,7 @@ test "an arch that can't stand shows its best line, and four places where that e
   (picture, message) = (screen.lines()[..22].join("\n"), screen.lines()[22])
   expect has_line(picture) and picture.count("▲") == 2 and picture.count("▼") == 2
   expect message.contains("▲") and message.contains("▼")
-  expect player.state.bridged.is_empty() and player.press("\r").contains("2/8")
+  expect player.state.bests.all(best => best is none) and player.press("\r").contains("2/8")
 }
 
 test "the hint doesn't ask for weight at the ▼ by the cliff, where it pushes the line further out" {
@@ -292,7 +342,9 @@ test "the whole game can be won from the keyboard" {
 
     _ = player.press("{keys}\r")
     screen = player.wait(200)
-    expect screen.contains("to spare") and screen.contains("All gorges bridged") == (level == 7)
+    expect shows(screen, ["{player.state.design().gorge.name} (best ", "%)  "])
+    expect screen.contains("to spare. New best!")
+      and screen.contains("All gorges bridged") == (level == 7)
     _ = player.press("\r")
   }
 }
@@ -302,7 +354,7 @@ test "a gorge with a cart isn't bridged until the cart is across" {
   expect player.press("nnnn{lay_all}\r").contains("Cart 24")
   expect player.wait(36).contains("Here comes the cart")
   expect player.wait(600).contains("The cart pushed the line out")
-    and player.state.bridged.is_empty()
+    and player.state.bests.all(best => best is none)
 }
 
 test "without color, the blocks, the ballast and the selection are told apart by their shapes" {
@@ -314,14 +366,14 @@ test "without color, the blocks, the ballast and the selection are told apart by
 test "without color, the smallest window shows which bay is selected" {
   var player = Player { has_color: false }
   player.session.resize((40, 13))
-  picture = player.press("nnn{lay_all}{left.repeat(4)}").lines()[1..11].join("\n")
+  picture = player.press("nnn{lay_all}{left.repeat(4)}").lines()[2..11].join("\n")
   expect picture.contains("█") or picture.contains("v")
 }
 
 test "without color, a short window shows the blocks on the crown" {
   var player = Player { has_color: false }
   player.session.resize((80, 16))
-  expect not player.press("nnn{lay_all}").lines()[5].contains("====")
+  expect not player.press("nnn{lay_all}").lines()[6].contains("====")
 }
 
 test "the timer runs the trial, and slows down when nothing is moving" {
@@ -361,7 +413,7 @@ test "at any size and stage, the bar offers help and quitting, and the help open
     and (bar.contains("Space lay") or bar.contains("restore") or bar.contains("Enter next"))
 
   page = player.press("?")
-  for key in ["← →", "Space", "↑ ↓", "+ -", "b v", "x", "u y c", "Enter", "r", "n p", "q"] {
+  for key in ["← →", "Space", "↑ ↓", "+ -", "b v", "x", "u y c g", "Enter", "r", "n p", "q"] {
     expect page.contains("│ {key}  ")
   }
 }
