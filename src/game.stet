@@ -16,6 +16,7 @@ pub type Game {
   pub readonly trial: Trial? = none,           // none while the scaffolding is up
   pub readonly is_new_best: Bool = false,      // whether the latest trial changed the best
   pub readonly last_verdict: Verdict? = none,  // in this gorge, to guide the next try
+  last_margin: Int? = none,                    // of the same trial
   pub is_help_open: Bool = false,
 }
   // What's on trial is the design in this gorge.
@@ -152,7 +153,9 @@ pub fn Game.act(edit self, action: Action) {
     :next_gorge => @visit_next()
     :go_on if @trial is none => (@trial, @is_new_best) = (Trial.new(@design()), false)
     :go_on => if @is_standing() { @visit_next() }
-    :restore => if @trial.take() is some(ended) { @last_verdict = ended.verdict }
+    :restore => if @trial.take() is some(ended) {
+      (@last_verdict, @last_margin) = (ended.verdict, ended.least_margin)
+    }
   }
 }
 
@@ -162,6 +165,17 @@ pub fn Game.is_moving(self) -> Bool {
 }
 
 pub fn Game.is_standing(self) -> Bool { @trial is some(current) and current.phase is :standing }
+
+// The percentage by which every joint would have had to be deeper, from the moment that an arch is
+// seen to hinge until its arrows go.
+pub fn Game.shortfall(self) -> Int? {
+  if @trial is some(current) {
+    if current.phase is :striking or current.verdict.outcome is not :hinges(_) { return none }
+    return -(try current.least_margin)
+  }
+
+  if @last_verdict?.outcome is some(:hinges(_)) { -(try @last_margin) } else { none }
+}
 
 fn Game.move_right(edit self) {
   if @cursor + 1 < @design().bays.size { @cursor += 1 }

@@ -2,6 +2,7 @@
 import extra/term_ui as ui
 import extra/tui { Run, Style }
 import ./arch { Pivot }
+import ./design { Bay }
 import ./game { Action, Game }
 import ./gorge { Gorge }
 import ./help { key_style }
@@ -85,8 +86,20 @@ fn title_bar(state: Game) {
 
 // The row under the title has what there's no room for beside a message.
 fn readout(state: Game) {
-  is_all_won = state.is_standing() and state.bests.all(best => best is not none)
-  ui.label(if is_all_won { " All gorges bridged!" } else { " " }, good_news)
+  ui.row(() => {
+    if state.trial is none {
+      Bay { base, depth, ballast } = state.design().bays[state.cursor]
+      ui.label(
+        " Bay {state.cursor + 1}: height {base}, depth {depth}, ballast {ballast}",
+        width: :fill,
+      )
+    } else {
+      is_all_won = state.is_standing() and state.bests.all(best => best is not none)
+      ui.label(if is_all_won { " All gorges bridged!" } else { " " }, good_news, width: :fill)
+    }
+
+    if state.shortfall() is some(percent) { ui.label(" {percent}% short ", bad_news) }
+  })
 }
 
 fn status(state: Game) -> (Text, Style) {

@@ -1,7 +1,7 @@
 // A Session runs the view with no terminal.
 import random
 import ./arch { Cart }
-import ./design { Bay, Change, Design }
+import ./design { Change, Design }
 import ./model
 import ./solutions
 
@@ -59,6 +59,14 @@ test "the keys lay, shape and ballast the selected block" {
   expect player.state.design().bays[..3]
     == [Bay { base: 15, depth: 3 }, Bay { base: 20, depth: 4, ballast: 1 }, Bay { base: 22 }]
   expect screen.contains("Stone 41/48") and screen.contains("Ballast 11/12")
+}
+
+test "the selected bay's height, depth and ballast are shown while building" {
+  var player = Player {}
+  expect player.screen().contains("Bay 1: height 15, depth 0, ballast 0")
+  expect player.press(" ").contains("Bay 2: height 19, depth 0, ballast 0")
+  expect player.press("awb").contains("Bay 1: height 16, depth 3, ballast 1")
+  expect not player.press("\r").contains("Bay 1")
 }
 
 test "a refusal is explained until the next key" {
@@ -311,6 +319,32 @@ test "the arrows stay on the restored design, until the player leaves the gorge"
   var player = Player {}
   expect player.press("n{lay_all}\rr").count("▲") == 2
   expect player.press("np").count("▲") == 0
+}
+
+test "a fall by hinges says how far short it was, for as long as the arrows stay" {
+  var player = Player {}
+  expect not player.press("n{lay_all}\r").contains("% short")
+  expect player.wait(each(40, 90, 600)).contains(" 19% short")
+  expect shows(player.press("rb"), [" 19% short", "▲", "Bay 13: height 14, depth 3, ballast 1"])
+  expect not player.press(each("n", "np", "x\rr")).contains("% short")
+}
+
+test "the shortfall is that of the cart's worst place, and not of where it fell" {
+  var player = Player {}
+  _ = player.press("nnnn{lay_all}\r")
+  expect not player.wait(36).contains("% short")
+  expect shows(player.wait(600), ["The cart pushed the line out", " 29% short"])
+  expect player.state.bests[4] is none
+  _ = player.press("nnn{lay_all}")
+  expect player.pull().contains(" 69% short")
+}
+
+test "there's no shortfall after a gap, or if the scaffolding is back before the arch gives way" {
+  var player = Player {}
+  _ = player.press("nnnn{lay_all}{each("x", up.repeat(9), "\rrx")}")
+  expect not player.pull().contains("% short") and not player.press("r").contains("% short")
+  screen = player.press("c{left.repeat(16)}{lay_all}\rr")
+  expect not screen.contains("% short") and not screen.contains("▲")
 }
 
 test "four hinges are marked as they open" {
