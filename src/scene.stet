@@ -3,6 +3,7 @@ import extra/tui { Frame }
 import ./arch
 import ./design { Design }
 import ./game { Game }
+import ./gorge { Gorge }
 import ./landscape
 import ./overlay
 import ./road
@@ -13,7 +14,7 @@ import ./works
 
 pub fn draw(edit frame: Frame, state: Game, time: Duration, has_color: Bool) {
   site = state.design().gorge
-  var stage = Stage.new(frame.columns, frame.rows, site.scaffold.size)
+  var stage = stage_for(site, frame.columns, frame.rows)
   landscape.paint_distance(edit stage, site)
   landscape.paint_cliffs(edit stage, site)
   for ship in site.ships { landscape.paint_ship(edit stage, ship) }
@@ -33,6 +34,12 @@ pub fn draw(edit frame: Frame, state: Game, time: Duration, has_color: Bool) {
   }
 
   stage.show(edit frame, has_color)
+}
+
+// The banks need room for a cart to wait on.
+fn stage_for(site: Gorge, columns: Size, rows: Size) -> Stage {
+  verge = if site.cart is none { 0.0 } else { F64(road.run_up) + wagon.half_length }
+  Stage.new(columns, rows, site.scaffold.size, verge)
 }
 
 fn paint_building(edit stage: Stage, state: Game) {

@@ -13,7 +13,7 @@ data Screen { cells: List<Cell>, cell_size: Point, top: F64 }
 fn screen_of(state: Game, columns: Size, rows: Size, has_color: Bool = true) -> Screen {
   var frame = Frame.new((columns, rows))
   draw(edit frame, state, 0s, has_color)
-  ruler = Stage.new(columns, rows, state.design().bays.size)
+  ruler = stage_for(state.design().gorge, columns, rows)
   var cells = List<Cell>()
   for row, runs in frame.runs() {
     var column = 0
@@ -206,6 +206,35 @@ test "the line follows the cart across" {
   cart = state.trial?.cart else panic("this gorge has a cart")
   hubs = screen_of(state, 80, 20).cells.filter(cell => cell.char is '+' | '×')
   expect hubs.size == 1 and (hubs[0].middle.x - F64(cart.x)).abs() < 2.0
+}
+
+// The cart's body is 6.8 long, and every column that it crosses has to be in the window and show
+// it.
+fn check_whole_cart(state: Game, axle: Int, columns: Size, rows: Size) {
+  ruler = stage_for(state.design().gorge, columns, rows)
+  (back, front) = (F64(axle) - 3.4, F64(axle) + 3.4)
+  expect ruler.x_of(-1) < back and front < ruler.x_of(columns)
+
+  cells = screen_of(state, columns, rows, has_color: false).cells
+  for _, column in cells
+      .filter(cell => back < cell.middle.x < front)
+      .group_by(cell => cell.middle.x.bits()) {
+    expect column.any(cell => cell.char is '█' | '@' | 'O' | '+' | '×')
+  }
+}
+
+test "the whole of the waiting cart is on a screen of 115 by 40" {
+  check_whole_cart(as_laid(7), -5, 115, 36)
+}
+
+test "any window from 80 by 24 up shows the whole cart, on either bank" (seed: u32) {
+  set_time_limit(120s)
+  var rng = random.new(seed)
+  var state = bridge([4, 6, 7][rng.below(3)])
+  (columns, rows) = (80 + rng.below(100), 20 + rng.below(30))
+  check_whole_cart(state, -5, columns, rows)
+  state.pull()
+  check_whole_cart(state, state.design().gorge.span() + 5, columns, rows)
 }
 
 test "the arrows are in the same places on the restored design" {

@@ -19,14 +19,19 @@ pub type Stage { picture: Picture, left_cliff: F64, x_scale: F64, y_scale: F64 }
 pub fn min_columns(bays: Size) -> Int { 2 * (bays + min_bank_columns) }
 pub const min_rows = 9
 
-// Every bay gets the same whole number of columns, so that joints fall between cells.
-pub fn Stage.new(columns: Size, rows: Size, bays: Size) -> Stage {
+// Every bay gets the same whole number of columns, so that joints fall between cells. At least
+// `verge` units of each bank are in view, to the nearest column.
+pub fn Stage.new(columns: Size, rows: Size, bays: Size, verge: F64) -> Stage {
   require bays > 0, columns >= min_columns(bays), rows >= min_rows
 
   tallest = F64(rows * samples_per_row) / F64(view_height)
   widest = F64(bay_width) * tallest / F64(samples_per_column) * max_stretch
   banks = max(2 * min_bank_columns, columns / 7)
-  bay_columns = widest.to_int_clamped(2, max((columns - banks) / bays, 2))
+  var bay_columns = widest.to_int_clamped(2, max((columns - banks) / bays, 2))
+  while bay_columns > 2 and not shows_verge(columns - bay_columns * bays, bay_columns, verge) {
+    bay_columns -= 1
+  }
+
   x_scale = F64(bay_columns) / F64(bay_width)
   Stage {
     picture: Picture.new(columns, rows),
@@ -34,6 +39,11 @@ pub fn Stage.new(columns: Size, rows: Size, bays: Size) -> Stage {
     x_scale,
     y_scale: min(tallest, x_scale * F64(samples_per_column) * max_stretch),
   }
+}
+
+// The left bank is the narrower, if the two can't be equal.
+fn shows_verge(bank_columns: Int, bay_columns: Int, verge: F64) -> Bool {
+  F64(bank_columns / 2) >= (verge * F64(bay_columns) / F64(bay_width)).round()
 }
 
 pub fn Stage.columns(self) -> Size { @picture.columns }

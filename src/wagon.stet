@@ -9,6 +9,7 @@ const paintwork = rgb(190, 44, 40, '█')
 const sacks = rgb(240, 206, 110, '@')
 
 const wheel_radius = 1.5
+pub const half_length = 3.4
 
 // The pose is where the wheel touches the ground.
 pub fn paint(edit stage: Stage, pose: Pose) {
@@ -16,7 +17,7 @@ pub fn paint(edit stage: Stage, pose: Pose) {
     paint_disk(edit stage, pose.place(Point { x, y: 4.0 }), 1.6, sacks)
   }
 
-  paint_board(edit stage, pose, Point { x: -3.4, y: 1.8 }, Point { x: 3.4, y: 4.0 })
+  paint_board(edit stage, pose, Point { x: -half_length, y: 1.8 }, Point { x: half_length, y: 4.0 })
 
   axle = pose.place(Point { x: 0.0, y: wheel_radius })
   paint_disk(edit stage, axle, wheel_radius + 0.2, iron)
