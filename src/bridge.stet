@@ -16,6 +16,14 @@ pub fn Bridge.new(take design: Design, margin: Int) -> Bridge {
   Bridge { design, margin }
 }
 
+// None if the design wouldn't win its trial.
+pub fn Bridge.of(take design: Design) -> Bridge? {
+  claim if result is some(found) { identical(found.design, design) }
+
+  margin = try least_margin(design)
+  if margin >= 0 { Bridge { design, margin } } else { none }
+}
+
 pub spec fn weight_of(design: Design) -> Int {
   design.bays.sum(bay => bay.depth) + design.bays.sum(bay => bay.ballast)
 }

@@ -54,6 +54,35 @@ pub fn Design.new(take gorge: Gorge) -> Design {
   Design { bays: gorge.scaffold.map(base => Bay { base }), gorge }
 }
 
+// The rules of building, which are Design's claims.
+pub spec fn is_buildable(gorge: Gorge, bays: [Bay]) -> Bool {
+  bays.size == gorge.scaffold.size
+    and bays.sum(bay => bay.depth) <= gorge.stone
+    and bays.sum(bay => bay.ballast) <= gorge.ballast
+    and every at, bay in bays {
+      gorge.headroom(at) <= bay.base
+        and bay.base + bay.depth + bay.ballast <= ceiling
+        and (bay.depth >= min_depth or (bay.depth == 0 and bay.ballast == 0))
+    }
+}
+
+// For bays that come from outside, whose numbers may be of any size.
+pub fn Design.of(gorge: Gorge, bays: [Bay]) -> Design? {
+  claim never panics
+  claim (result is not none) == is_buildable(gorge, bays)
+  claim if result is some(design) { identical(design.gorge, gorge) and design.bays == bays }
+
+  if bays.size != gorge.scaffold.size { return none }
+  for at, bay in bays {
+    if bay.base < gorge.headroom(at) or bay.base > ceiling or bay.top() > ceiling { return none }
+    if bay.depth < min_depth and bay.depth + bay.ballast > 0 { return none }
+  }
+
+  if bays.sum(bay => bay.depth) > gorge.stone { return none }
+  if bays.sum(bay => bay.ballast) > gorge.ballast { return none }
+  Design { gorge, bays }
+}
+
 pub fn Design.stone_left(self) -> Int {
   claim result + @bays.sum(bay => bay.depth) == @gorge.stone
 

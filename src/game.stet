@@ -62,11 +62,20 @@ pub type Action =
 pub fn Game.new() -> Game {
   claim result.bests.all(best => best is none)
 
-  Game {
-    designs: gorges.all.map(site => Design.new(site)),
-    histories: gorges.all.map(_ => History.new()),
-    bests: List.filled(gorges.all.size, none),
+  Game.resume(gorges.all.map(site => Design.new(site)), List.filled(gorges.all.size, none), 0)
+}
+
+// With the scaffolding up, the first bay selected and nothing to undo.
+pub fn Game.resume(take designs: List<Design>, take bests: List<Bridge?>, level: Size) -> Game {
+  proved require level < designs.size
+    and designs.size == gorges.all.size
+    and bests.size == designs.size
+  proved require every at, design in designs { identical(design.gorge, gorges.all[at]) }
+  proved require every at, best in bests {
+    if best is some(kept) { identical(kept.design.gorge, gorges.all[at]) }
   }
+
+  Game { histories: List.filled(designs.size, History.new()), designs, bests, level }
 }
 
 pub fn Game.design(self) -> read Design { @designs[@level] }
