@@ -6,26 +6,35 @@ import io
 import screen_io { ScreenIo }
 import terminal
 import extra/term_ui as ui
-import ./game { Game }
+import ./autosave { SavedGame }
+import ./save_file { Place }
 import ./view
 
 // Stack a stone arch across a gorge, and see if it stands. Press ? in the game for the keys.
-data Options is cli.Cli {}
+data Options {
+  save: cli.File?,  // keep your work in this file, and not in the usual place
+}
+
+Options is cli.Cli { save as "--save PATH" }
 
 // How long the program has to finish after a signal such as SIGTERM.
 const time_to_stop = 5s
 
 // Takes over the terminal, runs the view until it ends, and then puts the terminal back.
-fn run_on_screen(edit state: Game) -> ui.Ending {
+fn run_on_screen(edit state: SavedGame) -> ui.Ending {
   (ending, received) = terminal.full_screen(time_to_stop, screen => with ScreenIo = screen.io() {
     has_color = ScreenIo.palette() is not :plain | :no_color
-    ui.run(
+    ending = ui.run(
       edit state,
       ui.Options { uses_mouse: false },
       (edit draft, edit provider) => with ui.View = edit provider {
-        view.show(edit draft, has_color)
+        draft.keep_saved()
+        view.show(edit draft.game, has_color)
       },
     )
+
+    as_cleanup(() => state.write())
+    ending
   })
 
   // If a signal stopped the program, it exits by that signal once main has returned.
@@ -34,8 +43,18 @@ fn run_on_screen(edit state: Game) -> ui.Ending {
 }
 
 fn main() -> u8 {
-  _ = cli.read<Options>("arch") catch e { return cli.report(e) }
-  var state = Game.new()
+  options = cli.read<Options>("arch") catch e { return cli.report(e) }
+  place = if options.save is some(named) {
+    Place { folder: "{named.setting().parent_folder()}", path: named.path() }
+  } else {
+    save_file.usual_place() catch e { return io.report(1, "arch: {e}") }
+  }
+
+  (file, game) = save_file.open(place) catch refused {
+    return io.report(1, "arch: can't use the save {place.path}: {refused.reason}")
+  }
+
+  var state = SavedGame.new(game, file)
   ending = run_on_screen(edit state) catch e {
     return io.report(1, "arch: can't use the terminal: {e}")
   }

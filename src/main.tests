@@ -1,10 +1,18 @@
 // These tests run the real main on a fake terminal. Time is simulated, so waiting takes no time.
 import sim
 import sockets { FakeSignals }
-import system { FakeEnv, FakeLog, FakeStdin, FakeStdout }
+import system { FakeDisk, FakeEnv, FakeLog, FakeStdin, FakeStdout }
 import unix { FakeTerminal }
+import ./game
 
-with Env = FakeEnv.new(),
+fn env_with_home() -> FakeEnv {
+  var env = FakeEnv.new()
+  env.vars["HOME"] = "/home/player"
+  env
+}
+
+with Env = env_with_home(),
+  Fs, Disk, FileInfo, FileControl = FakeDisk.new(),
   Log = FakeLog.new(),
   Signals = FakeSignals.new(),
   Stdin = FakeStdin { input: [], stays_open: true },
@@ -41,10 +49,11 @@ test "it says so if there's no terminal" {
 test "after a panic in a trial, the game goes on and r restores the design" {
   run_as_written()
   sim.allow_panics(4)  // one for each tick before the r
-  var state = game.broken()
+  (file, _) = save_file.open(save_file.usual_place())
+  var state = SavedGame.new(game.broken(), file)
   Stdin.after(1100ms, "r")
   Stdin.after(2s, " ")
   Stdin.after(3s, "q")
   expect run_on_screen(edit state) is :quit
-  expect state.design().bays.count(bay => bay.is_laid()) == 3
+  expect state.game.design().bays.count(bay => bay.is_laid()) == 3
 }

@@ -1,6 +1,7 @@
 // Types into the built program, PROGRAM, on a terminal of its own, and checks what it draws.
 //
-// It bridges the first gorge, lets the second fall, and restores it. The rest is in view.tests.
+// It bridges the first gorge, lets the second fall, and restores it. Then it checks that the
+// game reopens there. The rest is in view.tests and autosave.tests.
 import exec
 import net
 import settings
@@ -15,8 +16,9 @@ fn wait_for(terminal: net.Conn, edit screen: tui.Pane, text: Str) {
   }
 }
 
-fn main() {
-  program = settings.program("PROGRAM") else panic("PROGRAM isn't set")
+// Runs one game, in which each of these keys has to bring up its text, and then quits.
+fn play(steps: [(Str, Str)]) {
+  program = settings.text("PROGRAM") else panic("PROGRAM isn't set")
   options = exec.Start {
     input: :terminal,
     output: :terminal,
@@ -25,20 +27,31 @@ fn main() {
     input_permit: exec.any_input(),
   }
 
-  // To pass arguments, write "{program} ARG" in place of `program`.
-  :started(child) = exec.start(program, options) else panic("it didn't start")
+  :started(child) =
+    exec.start("{program} --save new/save.json", options) else panic("it didn't start")
   terminal = Exec.stream(child, :input) else panic("it has no terminal")
   var screen = tui.Pane.new(80, 24, 0)
-  wait_for(terminal, edit screen, "Miller's Gap")
-  terminal.add("{" ".repeat(12)}\r".bytes)
-  wait_for(terminal, edit screen, "It stands")
-  terminal.add("\r{" ".repeat(13)}\r".bytes)
-  wait_for(terminal, edit screen, "It hinges open")
-  terminal.add("r".bytes)
-  wait_for(terminal, edit screen, "The monks like")
+  for (keys, text) in steps {
+    terminal.add(keys.bytes)
+    wait_for(terminal, edit screen, text)
+  }
+
   terminal.add("q".bytes)
 
   // Read to the end, since it can't end while the terminal's buffer is full.
   while tasks.limit_waits(10s, () => terminal.next()) is not none {}
   if not exec.wait_for_end(child) is :exited(0) { panic("it didn't end cleanly") }
+}
+
+const lay_all = " ".repeat(13)
+
+fn main() {
+  play([
+    ("", "Miller's Gap"),
+    ("{lay_all}\r", "It stands"),
+    ("\r{lay_all}\r", "It hinges open"),
+    ("r", "The monks like"),
+  ])
+
+  play([("", "Stone 3/42"), ("p", "(best 81%)")])
 }

@@ -1,0 +1,172 @@
+// These tests run whole games on a simulated machine, one after another or side by side.
+import file_details
+import server/scenarios {
+  HostProcess, becomes_true, main_host, power_loss, read_file, run_command, start_command, wait,
+  write_file,
+}
+import extra/tui
+import ./design { Bay }
+import ./main as program
+import ./solutions
+
+const usual_save = "/home/player/.local/share/arch-over-the-gorge/save.json"
+const lay_all = " ".repeat(16)
+
+fn screen(app: HostProcess) -> Text {
+  var pane = tui.Pane.new(80, 24, 0)
+  _ = pane.push(app.terminal_output().bytes)
+  pane.frame(0).text()
+}
+
+// Types the keys, and waits for the screen to show the text.
+fn press(app: HostProcess, keys: Str, expected: Str) {
+  app.type_text(keys)
+  for _ in 0..50 {
+    if screen(app).contains(expected) { return }
+    wait(100ms)
+  }
+
+  expect screen(app).contains(expected)
+}
+
+fn start(arguments: Str = "--save a/b/save") -> HostProcess {
+  app = start_command(arguments, has_terminal: true)
+  press(app, "", "q quit")
+  app
+}
+
+fn quit(app: HostProcess) {
+  app.type_text("q")
+  expect app.wait_for_exit(1s) == 0
+}
+
+// How many blocks the first gorge has, in the save as it is now.
+fn saved_blocks(path: Str = "a/b/save") -> Int {
+  contents = read_file(path) else panic("there's no save")
+  Save.decode(contents).resume().designs[0].bays.count(bay => bay.is_laid())
+}
+
+type End = key | ctrl_c | hang_up | terminate | kill
+
+test "however the game ends, it reopens in the same gorge with every design and best"
+    with scenarios {
+  scenarios.run(program.main, autostart: false, () => {
+    first = start()
+    press(first, "{lay_all}\r", "New best!")
+    press(first, "\r{lay_all}\r", "Out comes")
+    end = each(End.all)
+    if end is :key | :kill { wait(2s) }
+    match end {
+      :key => first.type_text("q")
+      :ctrl_c => first.type_text("\x03")
+      :hang_up => first.signal(:hup)
+      :terminate => first.signal(:term)
+      :kill => first.signal(:kill)
+    }
+
+    expect first.wait_for_exit(1s) is not none
+    second = start()
+    for text in ["2/8 Abbot's Leap", "Stone 3/42", "Bay 1:", "┃"] { press(second, "", text) }
+    press(second, "u", "nothing to undo")
+    press(second, "p", "(best 81%)")
+    press(second, "", "Stone 12/48")
+    quit(second)
+  })
+}
+
+test "the save is in the user's folder for data, even if nothing was built" with scenarios {
+  (setting, path) = each(
+    ("LANG=C.UTF-8", usual_save),
+    ("XDG_DATA_HOME=", usual_save),
+    ("XDG_DATA_HOME=/data", "/data/arch-over-the-gorge/save.json"),
+  )
+  scenarios.run(program.main, autostart: false, settings: ["HOME=/home/player", setting], () => {
+    quit(start(""))
+    expect saved_blocks(path) == 0
+  })
+}
+
+test "each change is written within a second, even while keys keep coming" with scenarios {
+  scenarios.run(program.main, autostart: false, () => {
+    app = start()
+    for count in 1..=12 {
+      app.type_text(" ")
+      wait(200ms)
+      if count >= 5 { expect saved_blocks() >= count - 4 }
+    }
+
+    wait(800ms)
+    expect saved_blocks() == 12
+    quit(app)
+  })
+}
+
+fn check_refused(path: Str, reason: Str) {
+  before = read_file(path)
+  result = run_command("--save {path}")
+  expect result.exit_code == 1 and result.stdout == "" and result.stderr.lines().size == 1
+  expect result.stderr.contains(path) and result.stderr.contains(reason)
+  expect read_file(path) == before
+}
+
+test "a bad save is refused in one line that names it, and is left as it was" with scenarios {
+  good = save.finished()
+  var greedy = copy good, boastful = copy good
+  greedy.gorges[0].design = good.gorges[0].design.map(bay => Bay { ..bay, depth: 4 })
+  greedy.gorges[0].design[0].depth += 1
+  boastful.gorges[4].best = solutions.as_laid(4).bays
+  whole = good.encode()
+  scenarios.run(program.main, autostart: false, () => {
+    for (contents, reason) in [
+      (Text("hello"), "damaged"),
+      ("", "damaged"),
+      (whole[..whole.size / 2], "damaged"),
+      (greedy.encode(), "rule of building"),
+      (boastful.encode(), "isn't a bridge"),
+    ] {
+      write_file("my/save", contents)
+      check_refused("my/save", reason)
+    }
+
+    write_file("my/folder/file", "")
+    check_refused("my/folder", "folder")
+  })
+}
+
+test "a second game on a save is refused under any name, and the first still saves" with scenarios {
+  scenarios.run(program.main, autostart: false, () => {
+    first = start()
+    check_refused("a/b/save", "another game")
+    press(first, " ", "Stone 45/48")
+    wait(1s)
+    main_host().run_function(() => file_details.make_symlink("a/b/save", "link"))
+    for path in ["a/b/save", "a/../a/b/save", "link"] { check_refused(path, "another game") }
+    quit(start("--save a/b/other"))
+
+    press(first, " ", "Stone 42/48")
+    wait(1s)
+    expect saved_blocks() == 2
+    quit(first)
+  })
+}
+
+test "a kill, a power cut or a failing disk at any moment leaves a save that opens" with scenarios {
+  set_time_limit(120s)
+  scenarios.run(
+    program.main,
+    autostart: false,
+    files: [("a/b/save", Save.of(Game.new()).encode())],
+    () => {
+      simulate(() => {
+        app = start_command("--save a/b/save", has_terminal: true)
+        app.type_text("  ")
+        wait(400ms)
+        app.type_text("  ")
+        app.signal(:term)
+        _ = app.wait_for_exit(10s)
+      })
+
+      expect saved_blocks() <= 4
+    },
+  )
+}
