@@ -3,6 +3,7 @@ import extra/term_ui as ui
 import ./game { Game }
 import ./save { Save }
 import ./save_file { SaveFile }
+import ./view
 
 // A held key makes many changes, and a write waits for the disk, so they're written together.
 const interval = 250ms
@@ -14,22 +15,29 @@ pub fn SavedGame.new(take game: Game, take file: SaveFile) -> SavedGame {
   SavedGame { written: Save.of(game), game, file }
 }
 
-pub fn SavedGame.has_unsaved_work(self) -> Bool { @written != Save.of(@game) }
+fn SavedGame.has_unsaved_work(self) -> Bool { @written != Save.of(@game) }
 
 pub fn SavedGame.write(edit self) {
   progress = Save.of(@game)
-  @file.write(progress) catch _ { return }
-  @written = progress
+  @file.write(progress) catch _ {
+    // It's tried again until it works, even if the change is undone meanwhile.
+    @written = none
+    if @game.saving is :working { @game.saving = :failing }
+    return
+  }
+
+  (@written, @game.saving) = (progress, :working)
 }
 
 // Call this from the view, before anything else that takes keys.
 pub fn SavedGame.keep_saved(edit self) {
-  if not @has_unsaved_work() { return }
-  if ui.every("save", interval) { @write() }
+  if @has_unsaved_work() and ui.every("save", interval) { @write() }
 
-  // No timer runs while the game is suspended.
+  // Quitting has to know whether to warn, and no timer runs while the game is suspended. This call
+  // is made on every pass, since a key is lost if the handlers change while it's passed along.
   ui.intercept_keys(event => {
-    if event is :key(:char('z'), :ctrl) { @write() }
+    is_stopping = view.is_quit_key(event) or event is :key(:char('z'), :ctrl)
+    if is_stopping and @has_unsaved_work() { @write() }
     false
   })
 }

@@ -1,7 +1,7 @@
 // These tests run whole games on a simulated machine, one after another or side by side.
 import file_details
 import server/scenarios {
-  HostProcess, becomes_true, main_host, power_loss, read_file, run_command, start_command, wait,
+  DiskFault, HostProcess, main_host, set_disk_fault, read_file, run_command, start_command, wait,
   write_file,
 }
 import extra/tui
@@ -147,6 +147,57 @@ test "a second game on a save is refused under any name, and the first still sav
     wait(1s)
     expect saved_blocks() == 2
     quit(first)
+  })
+}
+
+// Starts a game, and lays a block that can't be saved.
+fn start_failing() -> HostProcess {
+  app = start()
+  set_disk_fault(each(DiskFault.full, :error))
+  press(app, " ", "Not saved")
+  expect screen(app).contains("Stone 45/48")
+  app
+}
+
+test "while the save can't be written, q warns, and only a second q straight after quits"
+    with scenarios {
+  scenarios.run(program.main, autostart: false, () => {
+    app = start_failing()
+    press(app, "q", "Press q again")
+    press(app, " ", "Stone 42/48")
+    press(app, "?", "Esc goes back")
+    expect screen(app).contains("Not saved") and not screen(app).contains("Press q again")
+
+    press(app, "q", "Press q again")
+    wait(2s)
+    expect screen(app).contains("Not saved") and not screen(app).contains("Esc goes back")
+    quit(app)
+    expect app.terminal_output().contains("couldn't write the save")
+  })
+}
+
+test "once the save can be written again, it is, and one q quits" with scenarios {
+  scenarios.run(program.main, autostart: false, () => {
+    app = start_failing()
+    (keys, blocks) = each((" ", 2), ("q", 1), ("u", 0))
+    app.type_text(keys)
+    wait(1s)
+    expect screen(app).contains("Not saved")
+    set_disk_fault(:ok)
+    wait(1s)
+    expect saved_blocks() == blocks
+    expect not screen(app).contains("Not saved") and not screen(app).contains("Press q again")
+    quit(app)
+  })
+}
+
+test "q warns of a change that can't be saved, however soon it follows" with scenarios {
+  scenarios.run(program.main, autostart: false, () => {
+    app = start()
+    set_disk_fault(:full)
+    press(app, " q", "Press q again")
+    expect screen(app).contains("Not saved")
+    quit(app)
   })
 }
 

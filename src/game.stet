@@ -18,6 +18,7 @@ pub type Game {
   pub readonly last_verdict: Verdict? = none,  // in this gorge, to guide the next try
   last_margin: Int? = none,                    // of the same trial
   pub is_help_open: Bool = false,
+  pub saving: Saving = :working,
 }
   // What's on trial is the design in this gorge.
   claim @level < @designs.size
@@ -46,6 +47,11 @@ pub type Game {
           and if before is some(beaten) { is_better(after.design, after.margin, beaten) })
     }
   }
+
+pub type Saving =
+  | working
+  | failing  // the last write failed
+  | warned   // it did, and the last key was one that asked to quit
 
 pub type Action =
   | left

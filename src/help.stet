@@ -25,9 +25,9 @@ const lesson =
     + "the line can't pass through it."
 
 // Returns true when the player closes it.
-pub fn show() -> Bool {
+pub fn show(title: Str) -> Bool {
   var is_closed = false
-  ui.dialog("help", "Arch Over the Gorge", width: :fixed(72), gap: 1, () => {
+  ui.dialog("help", title, width: :fixed(72), gap: 1, () => {
     // The keys come first, since they're all that a short window has room for.
     ui.column(
       () => for (key, purpose) in keys {
@@ -43,8 +43,6 @@ pub fn show() -> Bool {
     for key in [tui.Key.escape, :enter, :char('?'), :char(' ')] {
       if ui.is_pressed(key) { is_closed = true }
     }
-
-    if ui.is_pressed(:char('q')) { ui.quit() }
   })
 
   is_closed

@@ -59,6 +59,7 @@ fn main() -> u8 {
     return io.report(1, "arch: can't use the terminal: {e}")
   }
 
+  if state.game.saving is not :working { Log.line("arch: couldn't write the save {place.path}") }
   match ending {
     :quit => 0
     :interrupted => 130  // as a shell reports Ctrl-C

@@ -44,9 +44,14 @@ table action_for(key: tui.Key) -> Action? {
 // This runs again after every key or timer, so change the state only inside a handler.
 pub fn show(edit state: Game, has_color: Bool = true) {
   if ui.every("tick", if state.is_moving() { tick } else { ripple_period }) { state.tick() }
-  if ui.is_pressed(:char('q')) { ui.quit() }
   if ui.is_pressed(:char('?')) { state.is_help_open = true }
   ui.intercept_keys(event => {
+    if is_quit_key(event) {
+      ask_to_quit(edit state)
+      return true
+    }
+
+    if state.saving is :warned { state.saving = :failing }
     if state.is_help_open { return false }
     :key(key, :plain) = event else return false
     action = action_for(key) else return false
@@ -69,7 +74,21 @@ pub fn show(edit state: Game, has_color: Bool = true) {
   (message, style) = status(state)
   ui.label(" {message}", style)
   key_bar(state)
-  if state.is_help_open and help.show() { state.is_help_open = false }
+
+  // The help covers the row that says "Not saved".
+  help_title = if state.saving is :working { "Arch Over the Gorge" } else { "Not saved" }
+  if state.is_help_open and help.show(help_title) { state.is_help_open = false }
+}
+
+pub fn is_quit_key(event: tui.Event) -> Bool { event is :key(:char('q'), :plain) }
+
+// The help is closed, since it could hide the warning.
+fn ask_to_quit(edit state: Game) {
+  if state.saving is :failing {
+    (state.saving, state.is_help_open) = (:warned, false)
+  } else {
+    ui.quit()
+  }
 }
 
 fn title_bar(state: Game) {
@@ -99,10 +118,12 @@ fn readout(state: Game) {
     }
 
     if state.shortfall() is some(percent) { ui.label(" {percent}% short ", bad_news) }
+    if state.saving is not :working { ui.label(" Not saved ", bad_news) }
   })
 }
 
 fn status(state: Game) -> (Text, Style) {
+  if state.saving is :warned { return ("Press q again to quit without saving.", warning) }
   if state.trial is some(current) { return trial_status(state, current) }
   if state.refusal is some(refusal) { return (refusal.message, warning) }
   if not arch.open_joints(state.design()).is_empty() {

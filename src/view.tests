@@ -347,6 +347,24 @@ test "there's no shortfall after a gap, or if the scaffolding is back before the
   expect not screen.contains("% short") and not screen.contains("▲")
 }
 
+test "the bay's numbers, the shortfall and Not saved fit together, and the last fits any window" {
+  var player = Player {}
+  player.state.saving = :failing
+  _ = player.press("nnnnnnn{lay_all}")
+  _ = player.pull()
+  screen = player.press("r{"b".repeat(10)}")
+  expect shows(screen, ["Bay 16: height 12, depth 3, ballast 10", " 69% short", "Not saved"])
+  player.session.resize((40, 13))
+  expect shows(player.press("q"), ["Not saved", "Press q again to quit without saving."])
+  expect not player.session.has_quit()
+}
+
+test "q quits from the help too" {
+  var player = Player {}
+  _ = player.press("?q")
+  expect player.session.has_quit()
+}
+
 test "four hinges are marked as they open" {
   var player = Player {}
   _ = player.press("n{lay_all}\r")
