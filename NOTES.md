@@ -55,4 +55,6 @@ None.
 - A save is refused, and left untouched, if it can't be read, breaks a rule of building, has a best
   that isn't a bridge, or is in use by another game.
 - If writing fails, play goes on, and the screen says "Not saved" until a write succeeds. Only then
-  does `q` warn, and need a second press.
+  does `q` warn, and need a second press. Any other key takes the warning back. Ctrl-C never asks.
+- A save that can be read but not written still opens. If another game writes it while this one
+  has no lock on it, this one stays "Not saved", so as not to overwrite that work.

@@ -9,7 +9,7 @@ import ./view
 const interval = 250ms
 
 // `written` is what the file is known to hold.
-pub type SavedGame { pub game: Game, pub readonly file: SaveFile, written: Save? }
+pub type SavedGame { pub game: Game, file: SaveFile, written: Save? }
 
 pub fn SavedGame.new(take game: Game, take file: SaveFile) -> SavedGame {
   SavedGame { written: Save.of(game), game, file }

@@ -1,5 +1,6 @@
 // These tests run whole games on a simulated machine, one after another or side by side.
 import file_details
+import io
 import server/scenarios {
   DiskFault, HostProcess, main_host, set_disk_fault, read_file, run_command, start_command, wait,
   write_file,
@@ -130,6 +131,7 @@ test "a bad save is refused in one line that names it, and is left as it was" wi
 
     write_file("my/folder/file", "")
     check_refused("my/folder", "folder")
+    expect read_file("my/folder.lock") is none
   })
 }
 
@@ -198,6 +200,47 @@ test "q warns of a change that can't be saved, however soon it follows" with sce
     press(app, " q", "Press q again")
     expect screen(app).contains("Not saved")
     quit(app)
+  })
+}
+
+test "a save that can't be written or locked opens, and is written once it can be" with scenarios {
+  scenarios.run(program.main, autostart: false, () => {
+    write_file("a/b/save", Save.of(Game.new()).encode())
+    main_host().run_function(() => file_details.chmod("a/b", 0o500))
+    app = start()
+    press(app, " ", "Not saved")
+    main_host().run_function(() => file_details.chmod("a/b", 0o700))
+    wait(1s)
+    expect saved_blocks() == 1
+    check_refused("a/b/save", "another game")
+    quit(app)
+  })
+}
+
+test "if the save's folder is removed, the next change makes it and locks it again" with scenarios {
+  scenarios.run(program.main, autostart: false, () => {
+    app = start()
+    main_host().run_function(() => io.remove_tree("a"))
+    press(app, " ", "Stone 45/48")
+    wait(1s)
+    expect saved_blocks() == 1
+    check_refused("a/b/save", "another game")
+    quit(app)
+  })
+}
+
+test "a game that has lost its lock never overwrites what another has saved" with scenarios {
+  scenarios.run(program.main, autostart: false, () => {
+    first = start()
+    main_host().run_function(() => io.remove("a/b/save.lock"))
+    second = start()
+    press(second, "{lay_all}\r", "New best!")
+    press(first, " ", "Not saved")
+    quit(second)
+    wait(1s)
+    press(first, "q", "Press q again")
+    quit(first)
+    press(start(), "", "(best 81%)")
   })
 }
 

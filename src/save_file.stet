@@ -2,6 +2,7 @@
 import file_details
 import io
 import settings
+import unix
 import ./game { Game }
 import ./save { Flaw, Save }
 
@@ -21,27 +22,52 @@ pub shared port Locks = LockHolder { hold }
 pub type LockHolder { lock: io.Lock? = none }
 default Locks = LockHolder {}
 
-fn LockHolder.hold(edit self, take lock: io.Lock) { @lock = lock }
+fn LockHolder.hold(edit self, take lock: io.Lock?) { @lock = lock }
 
-pub type SaveFile { pub readonly place: Place }
+pub type SaveFile {
+  place: Place,
+  locked: unix.Metadata? = none,  // the file that this game has locked
+  contents: List<u8>? = none,     // what this game last read or wrote
+}
+
+// Another game may have written the save while this one didn't have the lock.
+pub data Overtaken {}
 
 pub data Refused { reason: LogLine }
 
 // Fails with Refused, and never changes the save.
 pub fn open(take place: Place) -> (SaveFile, Game) {
-  file = SaveFile { place }
+  var file = SaveFile { place }
+
+  // No lock is left beside what can't be a save, such as a folder. What's read counts only once
+  // it's locked.
+  _ = file.read() catch e { fail Refused { reason: "{e.reason}" } }
+
+  // A save that can't be written can still be played, and each write tries for the lock again.
   file.lock() catch e {
     if e.reason is :busy { fail Refused { reason: "another game has it open" } }
-    fail Refused { reason: "{e.reason}" }
   }
 
-  contents = file.read() catch e { fail Refused { reason: "{e.reason}" } }
-  some(found) = contents else return (file, Game.new())
+  file.contents = file.read() catch e { fail Refused { reason: "{e.reason}" } }
+  some(found) = file.contents else return (file, Game.new())
   state = Save.decode(found).resume() catch Flaw(flaw) { fail Refused { reason: flaw.message } }
   (file, state)
 }
 
-pub fn SaveFile.write(edit self, progress: Save) { io.save(@place.path, progress.encode()) }
+pub fn SaveFile.write(edit self, progress: Save) {
+  if not @has_lock() {
+    @lock()
+    is_as_left = (@read() is not some(found) or found == @contents) catch _ { false }
+    if not is_as_left {
+      @unlock()
+      fail Overtaken {}
+    }
+  }
+
+  contents = progress.encode().into_bytes()
+  io.save(@place.path, contents)
+  @contents = contents
+}
 
 // None if there's no save yet.
 fn SaveFile.read(self) -> List<u8>? {
@@ -56,7 +82,20 @@ fn SaveFile.read(self) -> List<u8>? {
 // followed first, so that two names for one save share a lock.
 fn SaveFile.lock_path(self) -> Path { "{file_details.resolve_link(@place.path)}.lock" }
 
-fn SaveFile.lock(self) {
+// A lock keeps nobody out once its file has been removed or replaced.
+fn SaveFile.has_lock(self) -> Bool {
+  held = @locked else return false
+  file_details.metadata(@lock_path(), follow: true) is some(named) and named.is_same_file(held)
+}
+
+fn SaveFile.lock(edit self) {
   io.make_folders(@place.folder)
-  Locks.hold(io.lock(@lock_path(), 0s))
+  lock = io.lock(@lock_path(), 0s)
+  @locked = file_details.metadata_of(lock.file)
+  Locks.hold(lock)
+}
+
+fn SaveFile.unlock(edit self) {
+  @locked = none
+  Locks.hold(none)
 }
