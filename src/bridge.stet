@@ -2,7 +2,7 @@
 import ./arch { Cart }
 import ./design { Design }
 import ./road
-import ./statics { has_gap, has_margin, is_bridge }
+import ./statics { Load, has_gap, has_margin, is_bridge, spares_steps }
 
 // A design that would win its trial, and the percentage that it would show.
 pub type Bridge { pub readonly design: Design, pub readonly margin: Int }
@@ -18,9 +18,11 @@ pub fn Bridge.new(take design: Design, margin: Int) -> Bridge {
 
 // None if the design wouldn't win its trial.
 pub fn Bridge.of(take design: Design) -> Bridge? {
+  claim (result is not none) == is_bridge(design)
   claim if result is some(found) { identical(found.design, design) }
 
   margin = try least_margin(design)
+  proof statics.margin_decides(design, margin)
   if margin >= 0 { Bridge { design, margin } } else { none }
 }
 
@@ -56,7 +58,13 @@ pub fn least_margin(design: Design) -> Int? {
   weight = design.gorge.cart else return arch.margin_with(design, none)
   var least = arch.margin_with(design, Cart { weight, x: -road.run_up })
   for x in 1 - road.run_up..design.gorge.span() + road.run_up + 1 {
-    least = min(least, arch.margin_with(design, Cart { weight, x }))
+    invariant spares_steps(design, weight, -road.run_up, x - 1, least)
+    invariant not spares_steps(design, weight, -road.run_up, x - 1, least + 1)
+
+    here = arch.margin_with(design, Cart { weight, x })
+    proof statics.steps_spare_less(design, weight, -road.run_up, x - 1, least, min(least, here))
+    proof statics.spares_less(design, Load { weight, x }, here, min(least, here))
+    least = min(least, here)
   }
 
   least

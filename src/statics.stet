@@ -2,11 +2,11 @@
 //
 // It says again, from the blocks alone, what arch.stet works out. Don't share code between the two,
 // or one slip would change both. Heights are in quarters of a unit.
-part statics_proof
+part statics_proof, statics_margin_proof
 
 import ./arch { Cart, Crossing }
 import ./design { Bay, Design }
-import ./gorge { bay_width }
+import ./gorge { CartWeight, bay_width }
 import ./road { run_up }
 import ./thrust { AnyLine, Line, Stray, exact }
 
