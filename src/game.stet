@@ -4,6 +4,7 @@ import ./bridge { Bridge, is_better }
 import ./design { Bay, Change, Design, Refusal }
 import ./gorges
 import ./history { History, Way, leads }
+import ./statics { has_margin }
 import ./trial { Trial }
 
 pub type Game {
@@ -184,6 +185,10 @@ pub fn Game.is_standing(self) -> Bool { @trial is some(current) and current.phas
 // The percentage by which every joint would have had to be deeper, from the moment that an arch is
 // seen to hinge until its arrows go.
 pub fn Game.shortfall(self) -> Int? {
+  claim if @trial is some(current) and result is some(percent) {
+    has_margin(current.design, -percent)
+  }
+
   if @trial is some(current) {
     if current.phase is :striking or current.verdict.outcome is not :hinges(_) { return none }
     return -(try current.least_margin)
@@ -256,6 +261,7 @@ fn Game.visit(edit self, level: Size) {
 pub fn Game.tick(edit self) {
   // However the arch falls, the design is left alone.
   claim identical(@designs, old @designs) and @level == old @level and @cursor == old @cursor
+  claim identical(@histories, old @histories)
 
   // Once a trial is won, the gorge has a best that's at least as good.
   claim if @trial is some(won) and won.phase is :standing {

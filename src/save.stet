@@ -43,6 +43,11 @@ pub fn Save.resume(self) -> Game {
     @describes(result) and result.trial is none and result.cursor == 0
   }
 
+  // The game never refuses a save that it made.
+  claim every state: Game {
+    if @describes(state) { succeeds }
+  }
+
   if @gorges.size != gorges.all.size or @level >= @gorges.size { fail Flaw.wrong_gorges }
   var designs = List<Design>(), bests = List<Bridge?>()
   for level, work in @gorges {
@@ -61,9 +66,17 @@ fn bridge_in(level: Size, bays: [Bay]) -> Bridge {
   Bridge.of(design_in(level, bays)) else fail Flaw.bad_best
 }
 
-pub fn Save.encode(self) -> Text { json.encode(self) }
+pub fn Save.encode(self) -> Text {
+  claim json.spells(result, self)
+
+  json.encode(self)
+}
 
 // Fails with a Flaw.
 pub fn Save.decode(contents: [u8]) -> Save {
+  claim every saved: Save {
+    if json.spells(contents, saved) { succeeds and result == saved }
+  }
+
   json.decode_saved<Save>(contents) catch _ { fail Flaw.not_a_save }
 }
