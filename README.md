@@ -28,7 +28,19 @@ hold Space until every bay has a block, and press Enter.
 | `?` `q` | help, quit |
 
 The line is green near the middle of the stone, yellow near an edge and red outside. If the arch
-falls, ▲ and ▼ mark where the best line escapes, and they stay there while you rebuild.
+falls, ▲ and ▼ mark where the best line escapes, and they stay there while you rebuild. So does a
+figure such as "19% short", which is how much deeper every joint would have had to be.
+
+Each gorge keeps your best bridge: the one with the most to spare, and then the lightest.
+
+## The save
+Each gorge's design and best, and the gorge that you're in, are saved as you play. The save is
+`~/.local/share/arch-over-the-gorge/save.json`, or `arch-over-the-gorge/save.json` under
+`$XDG_DATA_HOME` or `%LOCALAPPDATA%` if one is set. `--save PATH` names another. An empty file
+beside it, ending in `.lock`, keeps a second game out.
+
+A save that's damaged, breaks the rules or is in use is refused and left alone. To start again, move
+it away. If it can't be written, the screen says "Not saved", and `q` asks before it quits.
 
 ## What's proved
 src/statics.stet says what a gap, a line that fits and a bridge are, from the blocks alone. The
@@ -40,16 +52,25 @@ proofs take those definitions as right. Thrust has no upper limit there, so a st
   escaping at just the joints where it does. If the arch falls, the verdict names three or four of
   those joints for the arrows, each with the side that the line leaves by, up and down in turn. The
   proof stops at the verdict, before anything is drawn.
-- **The margin.** A verdict's percentage can be spared, and 1% more can't.
-- **The cart.** A gorge is marked as bridged only if its design stands by itself and holds that
+- **The margin.** A verdict's percentage can be spared, and 1% more can't. The same goes for a
+  trial's and a best's, with any cart at each of its steps. The shortfall that a fall gives is
+  enough at every step, and 1% less isn't.
+- **The cart.** A trial is won only if its design stands by itself and holds that
   gorge's cart at every place between the banks, including any fraction of the way from one step to
-  the next. It then stays marked. An arch falls only if it can't stand with the cart where it is.
+  the next. An arch falls only if it can't stand with the cart where it is.
+- **The best.** A best is always such a bridge, for its own gorge. It's never lost in play, and is
+  only replaced by a better design that has just won. A won trial leaves a best that's as good.
+- **Undo.** Each change to a design is one step, which drops what could be redone. Undo and redo
+  give back that step's design exactly, and select its bay. `g` gives back the best exactly.
+- **What's in a save.** The text that the game makes always reopens, with the same designs, the same
+  bests and the same gorge. Any other that opens keeps every rule here. The proof stops short of
+  the disk.
 - **The supplies.** No design holds more stone or ballast than its gorge provides, and what's
   counted as left is the supply less what's in the arch. A block can always be lifted off or thinned
   to 2, and its ballast taken off. Within the crane's reach, the last measure of each can be used.
 - **Building.** The middle of every block stays clear of the masts and within the crane's reach, and
   can be raised or lowered anywhere between them. A change that's refused changes nothing, and one
-  that's made changes only the selected bay.
+  to a bay changes only the selected one.
 - **Restoring.** Pulling the scaffolding, the fall and any attempt to build meanwhile leave every
   design as it was. Restoring always returns to building, in the same gorge and bay.
 
@@ -63,7 +84,9 @@ proofs take those definitions as right. Thrust has no upper limit there, so a st
   compared with a second method, in src/model.tests, that shares no code with them or with the game.
 - That every gorge can be bridged. A test wins the whole game from the keyboard, and the second
   method agrees with each bridge.
-- That a trial comes to an end, and that the margin it shows is that of the cart's worst place.
+- That a trial comes to an end, and that the shortfall stays for just as long as the arrows.
+- When the save is written, that it's locked, that a refused one is left alone, and "Not saved".
+  Tests run whole games on a simulated machine, with kills, power cuts and a failing disk.
 - What's drawn. Tests read the screen back, and check the place and color of the line, the arrows
   and the marks for gaps, and the place of the stone and the cart. A part of the line that's
   above or below the window isn't shown, though its arrow is.
@@ -79,6 +102,8 @@ proofs take those definitions as right. Thrust has no upper limit there, so a st
 | statics | what it means to stand, for the claims |
 | files that end in _proof | the steps of the proofs |
 | game, trial | what the player can do, and what follows the pull |
+| history, bridge | undo and redo, and a design's margin over the whole crossing |
+| save, save_file, autosave | what's kept between runs, its file and lock, and when it's written |
 | linkage, wreck, road, plane | how the arch and the cart move |
 | picture, stage | painting shapes onto cells |
 | scene, landscape, works, wagon, overlay | what's painted |
