@@ -58,6 +58,7 @@ pub fn least_margin(design: Design) -> Int? {
   weight = design.gorge.cart else return arch.margin_with(design, none)
   var least = arch.margin_with(design, Cart { weight, x: -road.run_up })
   for x in 1 - road.run_up..design.gorge.span() + road.run_up + 1 {
+    // `least` can be spared at every step so far, and 1% more can't at one of them.
     invariant spares_steps(design, weight, -road.run_up, x - 1, least)
     invariant not spares_steps(design, weight, -road.run_up, x - 1, least + 1)
 

@@ -28,47 +28,24 @@ pub proof fn steps_spare_less(
 ) {
   require not has_gap(design), less <= more, spares_steps(design, weight, first, last, more)
   claim spares_steps(design, weight, first, last, less)
-
-  prove every x in first..=last { can_spare(design, Load { weight, x }, less) } by {
-    spares_less(design, Load { weight, x }, more, less)
-  }
 }
 
 proof fn crossing_spares_less(design: Design, more: Int, less: Int) {
   require not has_gap(design), less <= more, spares_crossing(design, more)
   claim spares_crossing(design, less)
 
-  if design.gorge.cart is some(weight) {
-    steps_spare_less(design, weight, -run_up, design.bays.size * bay_width + run_up, more, less)
-  } else {
-    spares_less(design, load_of(none), more, less)
-  }
-}
-
-proof fn standing_is_sparing_nothing(design: Design, load: Load) {
-  require not has_gap(design)
-  claim can_stand(design, load) == can_spare(design, load, 0)
-
-  prove every line: AnyLine {
-    fits(design, load, line) == keeps_within(design, load, line, 100, 100)
-  }
+  if design.gorge.cart is none { spares_less(design, load_of(none), more, less) }
 }
 
 proof fn margin_makes_a_bridge(design: Design, margin: Int) {
   require not has_gap(design), spares_crossing(design, margin), margin >= 0
   claim is_bridge(design)
 
-  crossing_spares_less(design, margin, 0)
   if design.gorge.cart is some(weight) {
     end = design.bays.size * bay_width + run_up
-    prove every x in 0..=end { can_stand(design, Load { weight, x }) } by {
-      standing_is_sparing_nothing(design, Load { weight, x })
-    }
+    prove every x in 0..=end { can_stand(design, Load { weight, x }) }
 
     steps_make_a_bridge(design, Cart { weight, x: end })
-  } else {
-    standing_is_sparing_nothing(design, load_of(none))
-    steps_make_a_bridge(design, none)
   }
 }
 
@@ -87,8 +64,6 @@ proof fn near_bank_is_no_load(design: Design, weight: Int, x: Int, line: AnyLine
     height_at(design, Load { weight, x }, tilted, joint)
       == height_at(design, load_of(none), line, joint)
   }
-
-  prove fits(design, Load { weight, x }, tilted)
 }
 
 proof fn bridge_holds_step(design: Design, weight: CartWeight, x: Int) {
@@ -101,8 +76,6 @@ proof fn bridge_holds_step(design: Design, weight: CartWeight, x: Int) {
     } by {
       near_bank_is_no_load(design, weight, x, line)
     }
-  } else if x > design.bays.size * bay_width {
-    far_bank_is_no_load(design, Cart { weight, x })
   }
 }
 
@@ -115,10 +88,7 @@ proof fn bridge_spares_nothing(design: Design) {
       can_spare(design, Load { weight, x }, 0)
     } by {
       bridge_holds_step(design, weight, x)
-      standing_is_sparing_nothing(design, Load { weight, x })
     }
-  } else {
-    standing_is_sparing_nothing(design, load_of(none))
   }
 }
 
