@@ -102,6 +102,16 @@ test "each change is written within a second, even while keys keep coming" with 
   })
 }
 
+test "a change is written before Ctrl-Z suspends the game" with scenarios {
+  scenarios.run(program.main, autostart: false, () => {
+    app = start()
+    app.type_text(" \x1a")
+    wait(100ms)
+    expect saved_blocks() == 1
+    app.signal(:kill)
+  })
+}
+
 fn check_refused(path: Str, reason: Str) {
   before = read_file(path)
   result = run_command("--save {path}")
