@@ -1,7 +1,10 @@
 # Notes
 
 ## Open questions about the spec
-None.
+- Should a mirroring that doesn't fit do something other than be refused? The ticket doesn't cover a
+  copy that needs more stone or ballast than the gorge has (rule 3), or that puts a bay below a
+  ship's mast, which a save can't hold (rule 8). For now it's refused whole, and the game says why.
+  A player meets this in gorge 4, where `>` is refused until bays 4 and 5 are as high as the mast.
 
 ## Rules that must always hold
 1. If any line of thrust fits inside my arch, it stands. If none does, it falls.
@@ -13,6 +16,8 @@ None.
 6. The cart gets across only if the arch holds it at every point on the way.
 7. My best is always a real bridge for its gorge, and only a better one ever replaces it.
 8. Undo, redo, `g` and reopening each give a design back exactly as it was.
+9. Mirroring never alters the half that it copies from, or the middle bay.
+10. One `u` takes a mirroring back exactly.
 
 ## Other rules that a player would notice
 - A block has upright sides, and slopes toward its neighbors. The line has to pass through the part
@@ -36,10 +41,14 @@ None.
 - Every gorge is open from the start. The view doesn't zoom to follow a line that leaves it.
 - Each gorge has its own history of changes, of any length, which lasts until the program ends. A
   key that changes no design isn't a step, and a new change drops what could be redone.
-- Undoing or redoing a change selects its bay. `c` and `g` are one change each, and leave the
-  selection alone, even when they're undone or redone.
-- `u`, `y`, `c` and `g` do nothing while the scaffolding is out, and otherwise say so if there's
-  nothing to do.
+- `>` gives each bay of the right half the height, depth and ballast of its twin on the left, even
+  one with no block, and `<` does the reverse. Heights aren't adjusted for uneven banks. What the
+  replaced half held counts toward the copy.
+- Undoing or redoing a change selects its bay. `c`, `g`, `<` and `>` are one change each, and leave
+  the selection alone, even when they're undone or redone.
+- `u`, `y`, `c`, `g`, `<` and `>` do nothing while the scaffolding is out, and otherwise say so if
+  there's nothing to do.
+- The whole help shows at 80 by 24, and it opens on every key even in the smallest window.
 - A won trial's design becomes the gorge's best if there's none, if it shows a higher percentage to
   spare, or if it shows the same with less stone and ballast together. On a full tie the old one
   stays.
