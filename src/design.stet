@@ -13,6 +13,9 @@ pub fn Bay.top(self) -> Int { @base + @depth + @ballast }
 
 pub type Change = lay | lift_off | raise | lower | thicken | thin | add_ballast | remove_ballast
 
+// With an odd number of bays, the middle one is in neither half.
+pub type Half = left | right
+
 pub table Refusal | message: Str {
   already_laid    | "There's a block here already."
   no_block        | "There's no block here yet. Space lays one."
@@ -27,6 +30,9 @@ pub table Refusal | message: Str {
   already_clear   | "There's nothing to clear."
   no_best         | "There's nothing to do: this gorge has no best bridge yet."
   already_best    | "There's nothing to do: this is your best bridge already."
+  copy_too_low    | "The copy would be in a ship's way. Raise the half that you're copying."
+  copy_no_stone   | "Not enough stone for the copy. Thin the half that you're copying."
+  copy_no_ballast | "Not enough ballast for the copy. Take some off the half that you're copying."
 }
 
 pub type Design { pub readonly gorge: Gorge, pub readonly bays: List<Bay> }
@@ -143,6 +149,23 @@ pub fn Design.apply(edit self, at: Size, change: Change) {
   if after.top() > ceiling { fail Refusal.too_high }
   if after.base < @gorge.headroom(at) { fail Refusal.too_low }
   @bays[at] = after
+}
+
+// This design with one half copied onto the other. Fails with a Refusal if the copy doesn't fit,
+// which it may not even with supplies to spare, since a ship needn't be in the middle.
+pub fn Design.mirrored(self, from: Half) -> Design {
+  bays = List.filled_by(@bays.size, at => {
+    twin = @bays.size - 1 - at
+    @bays[if from is :left { min(at, twin) } else { max(at, twin) }]
+  })
+
+  for at, bay in bays {
+    if bay.base < @gorge.headroom(at) { fail Refusal.copy_too_low }
+  }
+
+  if bays.sum(bay => bay.depth) > @gorge.stone { fail Refusal.copy_no_stone }
+  if bays.sum(bay => bay.ballast) > @gorge.ballast { fail Refusal.copy_no_ballast }
+  Design { gorge: @gorge, bays }
 }
 
 // A new block is cut thin if there isn't the stone to fill every empty bay at the usual depth.

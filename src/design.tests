@@ -1,4 +1,5 @@
 import ./gorge { Ship }
+import ./gorges
 
 fn small_design(stone: Size) -> Design {
   Design.new(Gorge {
@@ -63,4 +64,44 @@ test "no changes leave a sliver, loose ballast or a block out of bounds" (
       expect bay.base >= [8, 31, 31, 8][at] and bay.top() <= 36
     }
   }
+}
+
+test "mirroring copies blocks, ballast and empty bays, in place of what was there" {
+  var design = small_design(12)
+  for change in [Change.lay, :thicken, :raise, :add_ballast] { design.apply(0, change) }
+  design.apply(1, :lower)
+  design.apply(2, :lay)
+  (first, second, third, last) = (
+    Bay { base: 10, depth: 4, ballast: 1 },
+    Bay { base: 31 },
+    Bay { base: 32, depth: 2 },
+    Bay { base: 9 },
+  )
+  expect design.mirrored(:left).bays == [first, second, second, first]
+  expect design.mirrored(:right).bays == [last, third, third, last]
+}
+
+test "a copy can use the last of the supplies, with what it replaces, but no more" {
+  var design = small_design(6)
+  for at in [0, 3] {
+    for change in [Change.lay, :add_ballast] { design.apply(at, change) }
+  }
+
+  design.apply(0, :thicken)
+  expect design.mirrored(:left).stone_left() == 0 and design.mirrored(:left).ballast_left() == 0
+
+  design.apply(0, :thicken)
+  design.apply(0, :remove_ballast)
+  design.apply(3, :add_ballast)
+  expect design.mirrored(:left) fails Refusal.copy_no_stone
+  expect design.mirrored(:right) fails Refusal.copy_no_ballast
+}
+
+test "a copy can touch a mast that's off center, but can't go below it, even with no block" {
+  (level, from, twin) = each((2, Half.left, 4), (6, Half.right, 10))
+  var design = Design.new(gorges.all[level])
+  while design.bays[twin].base > 26 { design.apply(twin, :lower) }
+  expect design.mirrored(from).bays[design.bays.size - 1 - twin] == Bay { base: 26 }
+  design.apply(twin, :lower)
+  expect design.mirrored(from) fails Refusal.copy_too_low
 }
