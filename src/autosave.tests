@@ -75,6 +75,29 @@ test "however the game ends, it reopens in the same gorge with every design and 
   })
 }
 
+test "a mirroring is saved like any other change" with scenarios {
+  scenarios.run(program.main, autostart: false, () => {
+    first = start()
+    press(first, "{lay_all}w+b", "Ballast 11/12")
+    wait(1s)
+    press(first, "<", "Stone 10/48")
+    press(first, "", "Ballast 10/12")
+    if each(End.key, :kill) is :key {
+      quit(first)
+    } else {
+      wait(1s)
+      first.signal(:kill)
+      expect first.wait_for_exit(1s) is not none
+    }
+
+    second = start()
+    press(second, "", "Bay 1: height 16, depth 4, ballast 1")
+    press(second, "d".repeat(11), "Bay 12: height 16, depth 4, ballast 1")
+    press(second, "\r", "79% of the depth to spare")
+    quit(second)
+  })
+}
+
 test "the save is in the user's folder for data, even if nothing was built" with scenarios {
   (setting, path) = each(
     ("LANG=C.UTF-8", usual_save),

@@ -30,6 +30,7 @@ pub table Refusal | message: Str {
   already_clear   | "There's nothing to clear."
   no_best         | "There's nothing to do: this gorge has no best bridge yet."
   already_best    | "There's nothing to do: this is your best bridge already."
+  halves_match    | "There's nothing to do: the halves match already."
   copy_too_low    | "The copy would be in a ship's way. Raise the half that you're copying."
   copy_no_stone   | "Not enough stone for the copy. Thin the half that you're copying."
   copy_no_ballast | "Not enough ballast for the copy. Take some off the half that you're copying."

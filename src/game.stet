@@ -1,7 +1,7 @@
 // The whole game, and what the player can do to it. It knows nothing about the screen or the keys.
 import ./arch { Verdict }
 import ./bridge { Bridge, is_better }
-import ./design { Bay, Change, Design, Refusal }
+import ./design { Bay, Change, Design, Half, Refusal }
 import ./gorges
 import ./history { History, Way, leads }
 import ./statics { has_margin }
@@ -61,6 +61,7 @@ pub type Action =
   | travel(Way)
   | clear
   | recall_best
+  | mirror(from: Half)
   | go_on  // pulls the scaffolding, or leaves a gorge that's been bridged
   | restore
   | previous_gorge
@@ -89,7 +90,7 @@ pub fn Game.design(self) -> read Design { @designs[@level] }
 
 pub fn Game.act(edit self, action: Action) {
   // Only building changes a design, and nothing can be built while the scaffolding is out.
-  spec is_building = action is :change(_) | :travel(_) | :clear | :recall_best
+  spec is_building = action is :change(_) | :travel(_) | :clear | :recall_best | :mirror(_)
   claim if not is_building or old @trial is not none {
     identical(@designs, old @designs) and identical(@histories, old @histories)
   }
@@ -110,7 +111,7 @@ pub fn Game.act(edit self, action: Action) {
 
   // A key that changes the design is one step, and drops what could be redone. No other key is.
   spec earlier = old @histories[@level]
-  claim if action is :change(_) | :clear | :recall_best {
+  claim if action is :change(_) | :clear | :recall_best | :mirror(_) {
     later = @histories[old @level]
     bay: Size? = if action is :change(_) { old @cursor } else { none }
     if @design().bays == was.bays {
@@ -158,13 +159,15 @@ pub fn Game.act(edit self, action: Action) {
 
   @refusal = none
   match action {
-    :left | :right | :change(_) | :travel(_) | :clear | :recall_best if @trial is not none => {}
+    :left | :right | :change(_) | :travel(_) | :clear | :recall_best | :mirror(_)
+      if @trial is not none => {}
     :left => if @cursor > 0 { @cursor -= 1 }
     :right => @move_right()
     :change(change) => @change(change)
     :travel(way) => @travel(way)
     :clear => @swap_in(Design.new(@design().gorge), :already_clear)
     :recall_best => @recall_best()
+    :mirror(from) => @mirror(from)
     :previous_gorge => if @level > 0 { @visit(@level - 1) }
     :next_gorge => @visit_next()
     :go_on if @trial is none => (@trial, @is_new_best) = (Trial.new(@design()), false)
@@ -223,6 +226,17 @@ fn Game.recall_best(edit self) {
   } else {
     @refusal = :no_best
   }
+}
+
+fn Game.mirror(edit self, from: Half) {
+  proved require @trial is none
+
+  after = @design().mirrored(from) catch refusal {
+    @refusal = refusal
+    return
+  }
+
+  @swap_in(after, :halves_match)
 }
 
 // Replaces the whole design, as one change.

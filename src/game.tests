@@ -13,7 +13,18 @@ data Timeline { versions: List<(List<Bay>, Size?)>, at: Size = 0 }
 test "undo and redo agree with a plain list of versions for each gorge" (seed: u32) {
   var rng = random.new(seed), state = Game.new()
   var timelines = state.designs.map(design => Timeline { versions: [(design.bays, none)] })
-  others = [Action.left, :right, :clear, :go_on, :restore, :restore, :next_gorge, :previous_gorge]
+  others = [
+    Action.left,
+    :right,
+    :clear,
+    :mirror(:left),
+    :mirror(:right),
+    :go_on,
+    :restore,
+    :restore,
+    :next_gorge,
+    :previous_gorge,
+  ]
   for _ in 0..120 {
     action: Action = match rng.below(3) {
       0 => :change(if rng.chance(0.4) { :lay } else { Change.all[rng.below(Change.all.size)] })

@@ -34,6 +34,8 @@ table action_for(key: tui.Key) -> Action? {
   :char('y')                          => :travel(:redo)
   :char('c')                          => :clear
   :char('g')                          => :recall_best
+  :char('>')                          => :mirror(:left)
+  :char('<')                          => :mirror(:right)
   :enter                              => :go_on
   :char('r')                          => :restore
   :char('p')                          => :previous_gorge
