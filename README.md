@@ -19,6 +19,7 @@ hold Space until every bay has a block, and press Enter.
 | `+` `-` | thicken or thin it |
 | `b` `v` | pile ballast on it, or take some off |
 | `x` | lift it off |
+| `>` `<` | mirror the left half onto the right, or the right onto the left |
 | `u` `y` | undo or redo a change to this gorge |
 | `c` | clear the gorge |
 | `g` | get your best bridge for this gorge back |
@@ -30,6 +31,9 @@ hold Space until every bay has a block, and press Enter.
 The line is green near the middle of the stone, yellow near an edge and red outside. If the arch
 falls, ▲ and ▼ mark where the best line escapes, and they stay there while you rebuild. So does a
 figure such as "19% short", which is how much deeper every joint would have had to be.
+
+Mirroring copies each bay's height, depth and ballast, and leaves a middle bay alone. It's refused
+if the copy would need more stone or ballast than the gorge has, or would be in a ship's way.
 
 Each gorge keeps your best bridge: the one with the most to spare, and then the lightest.
 

@@ -4,6 +4,7 @@ import extra/tui { Style }
 
 pub const key_style = Style { color: :cyan, bold: true }
 
+// The smallest window has room for eleven rows.
 const keys: List<(Text, Text)> = [
   ("← →", "choose a bay (or a d, or h l)"),
   ("Space", "lay a block, and move on"),
@@ -11,11 +12,11 @@ const keys: List<(Text, Text)> = [
   ("+ -", "thicken or thin it"),
   ("b v", "pile ballast on it, or take some off"),
   ("x", "lift it off"),
+  ("> <", "mirror left half onto right, or right onto left"),
   ("u y c g", "undo, redo, clear, get your best bridge back"),
   ("Enter", "pull the scaffolding"),
   ("r", "restore the design"),
-  ("n p", "go to the next or previous gorge"),
-  ("q", "quit"),
+  ("n p q", "next gorge, previous, quit"),
 ]
 
 const lesson =

@@ -533,6 +533,18 @@ test "? lists the keys, and nothing is built behind it" {
   expect player.state.designs == Game.new().designs and player.state.trial is none
 }
 
+test "the whole help shows at 80 by 24, and the bar of keys doesn't list mirroring" {
+  var player = Player {}
+  expect player.screen().lines()[23]
+    == " ←→ move  Space lay  ↑↓ height  +- depth  bv ballast  Enter pull  ? help  q quit"
+  expect shows(player.press("?"), [
+    "choose a bay",
+    "> <      mirror left half onto right, or right onto left",
+    "pass through it.",
+    "Esc goes back to the gorge.",
+  ])
+}
+
 test "the smallest window says how to get help, and the help says how to pull" {
   var player = Player {}
   player.session.resize((40, 13))
@@ -549,7 +561,7 @@ test "at any size and stage, the bar offers help and quitting, and the help open
     and (bar.contains("Space lay") or bar.contains("restore") or bar.contains("Enter next"))
 
   page = player.press("?")
-  for key in ["← →", "Space", "↑ ↓", "+ -", "b v", "x", "u y c g", "Enter", "r", "n p", "q"] {
+  for key in ["← →", "Space", "↑ ↓", "+ -", "b v", "x", "> <", "u y c g", "Enter", "r", "n p q"] {
     expect page.contains("│ {key}  ")
   }
 }

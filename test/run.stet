@@ -1,7 +1,7 @@
 // Types into the built program, PROGRAM, on a terminal of its own, and checks what it draws.
 //
 // It bridges the first gorge, lets the second fall, and restores it. Then it checks that the
-// game reopens there. The rest is in view.tests and autosave.tests.
+// game reopens there, and mirrors each way. The rest is in view.tests and autosave.tests.
 import exec
 import net
 import settings
@@ -53,5 +53,11 @@ fn main() {
     ("r", "The monks like"),
   ])
 
-  play([("", "Stone 3/42"), ("p", "(best 81%)")])
+  play([
+    ("", "Stone 3/42"),
+    ("p", "(best 81%)"),
+    ("x>", "Stone 18/48"),
+    ("uu+d", "Stone 11/48"),
+    ("<", "Stone 12/48"),
+  ])
 }
