@@ -66,6 +66,10 @@ proofs take those definitions as right. Thrust has no upper limit there, so a st
   only replaced by a better design that has just won. A won trial leaves a best that's as good.
 - **Undo.** Each change to a design is one step, which drops what could be redone. Undo and redo
   give back that step's design exactly, and select its bay. `g` gives back the best exactly.
+- **Mirroring.** It never alters the half that it copies from, the middle bay or the selection. The
+  other half becomes its exact mirror image, unless that would break a rule of building, and then
+  nothing changes. It's one step, so one undo takes it back exactly, or no step if nothing changed.
+  Which key copies which way, and which reason is given for doing nothing, are only tested.
 - **What's in a save.** The text that the game makes always reopens, with the same designs, the same
   bests and the same gorge. Any other that opens keeps every rule here. The proof stops short of
   the disk.

@@ -152,14 +152,29 @@ pub fn Design.apply(edit self, at: Size, change: Change) {
   @bays[at] = after
 }
 
+// One half and any middle bay as they are, and that half again in reverse in place of the other.
+pub spec fn mirror_image(bays: [Bay], from: Half) -> [Bay] {
+  half = bays.size / 2
+  match from {
+    :left => bays[..bays.size - half] + bays[..half].reversed()
+    :right => bays[bays.size - half..].reversed() + bays[half..]
+  }
+}
+
 // This design with one half copied onto the other. Fails with a Refusal if the copy doesn't fit,
 // which it may not even with supplies to spare, since a ship needn't be in the middle.
 pub fn Design.mirrored(self, from: Half) -> Design {
+  spec image = mirror_image(@bays, from)
+  claim never panics
+  claim succeeds == is_buildable(@gorge, image)
+  claim if succeeds { identical(result.gorge, @gorge) and result.bays == image }
+
   bays = List.filled_by(@bays.size, at => {
     twin = @bays.size - 1 - at
     @bays[if from is :left { min(at, twin) } else { max(at, twin) }]
   })
 
+  prove bays == image
   for at, bay in bays {
     if bay.base < @gorge.headroom(at) { fail Refusal.copy_too_low }
   }

@@ -1,7 +1,7 @@
 // The whole game, and what the player can do to it. It knows nothing about the screen or the keys.
 import ./arch { Verdict }
 import ./bridge { Bridge, is_better }
-import ./design { Bay, Change, Design, Half, Refusal }
+import ./design { Bay, Change, Design, Half, Refusal, is_buildable, mirror_image }
 import ./gorges
 import ./history { History, Way, leads }
 import ./statics { has_margin }
@@ -143,6 +143,24 @@ pub fn Game.act(edit self, action: Action) {
   claim if action is :recall_best and old @trial is none {
     @cursor == old @cursor
       and @design().bays == if @bests[@level] is some(best) { best.design.bays } else { was.bays }
+  }
+
+  // Mirroring makes the whole copy if that's within the rules of building, and otherwise none of
+  // it. The player is told whenever it changes nothing.
+  claim if action is :mirror(from) and old @trial is none {
+    image = mirror_image(was.bays, from)
+    @cursor == old @cursor
+      and @design().bays == (if is_buildable(was.gorge, image) { image } else { was.bays })
+      and (@refusal is not none) == (@design().bays == was.bays)
+  }
+
+  // It never alters the half that it copies from, or the middle bay.
+  claim every at, kept in was.bays {
+    to_its_right = was.bays.size - 1 - at
+    if (action is :mirror(:left) and at <= to_its_right)
+        or (action is :mirror(:right) and at >= to_its_right) {
+      @design().bays.get(at) == kept
+    }
   }
 
   // Pulling the scaffolding, and trying to build while it's out, leave the player's place alone.
