@@ -47,32 +47,35 @@ A save that's damaged, breaks the rules or is in use is refused and left alone. 
 it away. If it can't be written, the screen says "Not saved", and `q` asks before it quits.
 
 ## What's proved
-src/statics.stet says what a gap, a line that fits and a bridge are, from the blocks alone. The
-proofs take those definitions as right. Thrust has no upper limit there, so a straight line counts.
+A joint is the face that a block shares with its neighbor or a cliff. A gap is a missing block, or
+two sides that share no face. The line of thrust is judged only at the joints, and not inside a
+block, and even a straight line counts. The proofs take these definitions, in src/statics.stet, as
+right. They stop short of the keyboard, the screen and the disk.
 
-- **The verdict.** Every design gets one: judging never panics or overflows. An arch stands exactly
-  when it has no gap and some line of thrust passes through every joint.
-- **The line.** If there's no gap, the verdict's line is the best there is, and is marked as
-  escaping at just the joints where it does. If the arch falls, the verdict names three or four of
-  those joints for the arrows, each with the side that the line leaves by, up and down in turn. The
-  proof stops at the verdict, before anything is drawn.
-- **The margin.** A verdict's percentage can be spared, and 1% more can't. The same goes for a
-  trial's and a best's, with any cart at each of its steps. The shortfall that a fall gives is
-  enough at every step, and 1% less isn't.
-- **The cart.** A trial is won only if its design stands by itself and holds that
-  gorge's cart at every place between the banks, including any fraction of the way from one step to
-  the next. An arch falls only if it can't stand with the cart where it is.
+- **The verdict.** Every design gets one. An arch stands exactly when it has no gap and some line of
+  thrust passes through every joint.
+- **The line.** If there's no gap, the verdict's line is the one that keeps nearest to the middle of
+  the joints, and is marked as escaping at just the joints where it does. If the arch falls, three
+  or four of those are chosen for the arrows, up and down in turn, each on the side that the line
+  leaves by.
+- **The margin.** With "20% to spare", a line would still fit if every joint lost 20% of its depth,
+  but not 21%. With "19% short", one would fit if every joint gained 19%, but not 18%. Both allow
+  for any cart, at each of its steps. The shortfall is proved only until you restore the design.
+- **The cart.** A trial is won only by a bridge: an arch that stands by itself, and holds any cart
+  that its gorge has at every place between the banks, even between two steps. An arch falls only if
+  it can't stand with the cart where it is.
 - **The best.** A best is always such a bridge, for its own gorge. It's never lost in play, and is
-  only replaced by a better design that has just won. A won trial leaves a best that's as good.
+  only replaced by a better design that has just won. After a win, the best is at least as good as
+  the design that won.
 - **Undo.** Each change to a design is one step, which drops what could be redone. Undo and redo
-  give back that step's design exactly, and select its bay. `g` gives back the best exactly.
+  give back that step's design exactly, and select its bay, if it has one. `g` gives back the best
+  exactly.
 - **Mirroring.** It never alters the half that it copies from, the middle bay or the selection. The
-  other half becomes its exact mirror image, unless that would break a rule of building, and then
-  nothing changes. It's one step, so one undo takes it back exactly, or no step if nothing changed.
-  Which key copies which way, and which reason is given for doing nothing, are only tested.
+  other half becomes its exact mirror image, unless that would overspend the supplies or be in a
+  ship's way, and then nothing changes. If anything changed, one undo takes it back exactly.
 - **What's in a save.** The text that the game makes always reopens, with the same designs, the same
-  bests and the same gorge. Any other that opens keeps every rule here. The proof stops short of
-  the disk.
+  bests and the same gorge. An edited save opens only if its designs keep the limits on supplies and
+  height, and its bests are bridges.
 - **The supplies.** No design holds more stone or ballast than its gorge provides, and what's
   counted as left is the supply less what's in the arch. A block can always be lifted off or thinned
   to 2, and its ballast taken off. Within the crane's reach, the last measure of each can be used.
@@ -92,14 +95,17 @@ proofs take those definitions as right. Thrust has no upper limit there, so a st
   compared with a second method, in src/model.tests, that shares no code with them or with the game.
 - That every gorge can be bridged. A test wins the whole game from the keyboard, and the second
   method agrees with each bridge.
-- That a trial comes to an end, and that the shortfall stays for just as long as the arrows.
+- That each key does its job, including which way `>` and `<` copy. Raising, thinning and the other
+  changes to a bay are proved on a design, but not that the game makes the one that you asked for.
+- That a trial comes to an end.
+- That a fall gives a shortfall, and that the same figure and arrows stay while you rebuild.
 - When the save is written, that it's locked, that a refused one is left alone, and "Not saved".
   Tests run whole games on a simulated machine, with kills, power cuts and a failing disk.
 - What's drawn. Tests read the screen back, and check the place and color of the line, the arrows
   and the marks for gaps, and the place of the stone and the cart. A part of the line that's
   above or below the window isn't shown, though its arrow is.
 - That what the hint after a fall says to do helps at the arrows that it names.
-- The line that's shown across a gap, the keys, the other messages and the fall.
+- The line that's shown across a gap, the reason given for a refusal, other messages and the fall.
 - That a panic during a trial doesn't end the game or lose the design.
 
 ## The code
