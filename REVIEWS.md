@@ -39,3 +39,54 @@ These keep to NOTES.md, but could hurt a player.
    still stand by that stricter rule.
 4. **In gorge 4, `>` is refused on the arch as first laid.** That's the open question in NOTES.md.
    The message doesn't say which bays to raise, or how far.
+
+## 2027-01-06, second review, at 3bef672
+Two small bugs, both in the words of a refusal. No wrong verdict, panic or lost work was seen. The
+code hasn't changed since the review above, so its bug and its four points are still open.
+
+### What was tried
+All of it was on the built program, through a pseudo-terminal, where the review above didn't look.
+- What's drawn, read back from the screen for 160 designs, of which 123 fell, in all eight gorges and
+  in windows from 40 by 13 to 237 by 63. The line's place, whether any of it was red, and the side of
+  each arrow agreed with a linear program written for this review. `r` kept as many arrows.
+- What the hint says to do, in each gorge that falls as first laid, worked out by that linear
+  program and then played in gorges 2 and 6. Also refusals at the limits of building.
+- Keypad keys and other ways that terminals send keys, bursts of keys that open and close the help,
+  and a win behind the help.
+- Real failing writes and their recovery, and other keys, a paste or a resize between the two `q`s.
+- Ctrl-Z in a shell during a trial, with a second game and a resize before `fg`. A terminal that
+  stops taking output, and then resumes or closes.
+- The usual place for the save, with its variables empty, relative or unset, and with links on the
+  way. Two saves in one folder, and saves with a byte-order mark or an unknown or repeated field.
+- Dropping 200,000 steps that could be redone. They took 152 MB, and keys didn't slow down as the
+  history grew. At 80 by 24, a key takes 1.5 ms, and an idle game uses 1% of a core.
+
+### Bugs
+In both, the refusal itself is right. Each input starts with no save.
+1. **`+` and `b` can say to take from another block when no other has any to give.** This is like
+   the mirroring bug above, in two other messages.
+   - Input: `nnn` for gorge 4, Space 15 times, `+`, `+`. Or in gorge 1, Space, ←, `b` 13 times.
+   - Right answer: a refusal without that advice, since the selected block already has all there is.
+   - What it did: "Not enough stone. Thin another block to get some back." Every other block is 2
+     deep, so `-` says "A block can't be cut any thinner." Likewise "No ballast left. Take some off
+     another block.", with all 12 on this one.
+2. **A bay that's stopped by the water blames the ships.**
+   - Input: in gorge 1, ↓ 8 times, which leaves bay 1 at height 8.
+   - Right answer: that it's too near the water, which is the rule in NOTES.md that stops it. The
+     only ship is under bays 6 and 7.
+   - What it did: "Any lower, and it would be in the way of the ships."
+
+### For the owner to decide
+These keep to NOTES.md, but could hurt a player.
+1. **Following the hint one block at a time can make things worse.** Fill gorge 6 and pull: 169%
+   short, and "Raise the arch at ▲", with a ▲ between bays 8 and 9. Raising either bay by 1 gives 179%
+   short, and raising both gives 166%. The game doesn't say that an arrow means both blocks at its
+   joint, and the hint's test always moves both.
+2. **After `g`, a best bridge is shown as falling short.** Win gorge 2 with 3 ballast on each of bays
+   6 to 8. Then `r`, `c`, fill it from bay 1, Enter, and after the fall `r`, `g`. The title says "best
+   16%", but that very design has a red "19% short" and four arrows. They stay after `c` too.
+3. **"Not saved" never says why, and the game then exits with 0.** `--save saves/`, where there's no
+   such folder, opens with no warning, and says "Not saved" from the first change. After `q` `q`, it
+   prints only "couldn't write the save saves/". A write that runs out of room gives no reason either.
+4. **Space refuses a block that would fit.** In gorge 2, raise bay 7 to 34 and press Space: "The crane
+   can't reach any higher." A block 2 deep is allowed there, if it's laid at 33, thinned and raised.
