@@ -49,6 +49,16 @@ fn saved_blocks(path: Str = "a/b/save") -> Int {
 
 type End = key | ctrl_c | hang_up | terminate | kill
 
+fn stop(app: HostProcess, end: End) {
+  match end {
+    :key => app.type_text("q")
+    :ctrl_c => app.type_text("\x03")
+    :hang_up => app.signal(:hup)
+    :terminate => app.signal(:term)
+    :kill => app.signal(:kill)
+  }
+}
+
 test "however the game ends, it reopens in the same gorge with every design and best"
     with scenarios {
   scenarios.run(program.main, autostart: false, () => {
@@ -57,14 +67,7 @@ test "however the game ends, it reopens in the same gorge with every design and 
     press(first, "\r{lay_all}\r", "Out comes")
     end = each(End.all)
     if end is :key | :kill { wait(2s) }
-    match end {
-      :key => first.type_text("q")
-      :ctrl_c => first.type_text("\x03")
-      :hang_up => first.signal(:hup)
-      :terminate => first.signal(:term)
-      :kill => first.signal(:kill)
-    }
-
+    stop(first, end)
     expect first.wait_for_exit(1s) is not none
     second = start()
     for text in ["2/8 Abbot's Leap", "Stone 3/42", "Bay 1:", "┃"] { press(second, "", text) }
@@ -274,6 +277,66 @@ test "a game that has lost its lock never overwrites what another has saved" wit
     press(first, "q", "Press q again")
     quit(first)
     press(start(), "", "(best 81%)")
+  })
+}
+
+// The save from filling the first gorge, winning it and quitting.
+fn make_backup() -> Text {
+  app = start("--save backup")
+  press(app, "{lay_all}\r", "New best!")
+  quit(app)
+  read_file("backup") else panic("there's no backup")
+}
+
+// Writes into the save's file, as cp does, or renames another onto it.
+fn put_in_save(contents: Str, is_renamed: Bool) {
+  main_host().run_function(() => if is_renamed {
+    io.save("a/b/copy", contents)
+    io.rename("a/b/copy", "a/b/save")
+  } else {
+    file = io.open_to_write("a/b/save")
+    file.resize(0)
+    file.add(contents)
+  })
+}
+
+test "a backup that's copied over the save is kept, however the game ends" with scenarios {
+  scenarios.run(program.main, autostart: false, () => {
+    backup = make_backup()
+    quit(start())
+    app = start()
+    put_in_save(backup, is_renamed: each(false, true))
+    end = each(End.all)
+    stop(app, end)
+    expect app.wait_for_exit(1s) is some(code) and (code == 0) == (end is :key)
+    expect read_file("a/b/save") == backup
+    expect not app.terminal_output().contains("couldn't write")
+    press(start(), "", "(best 81%)")
+  })
+}
+
+// Starts a game, copies a backup over its save, lays a block and asks to quit.
+fn start_overtaken(backup: Str) -> HostProcess {
+  quit(start())
+  app = start()
+  put_in_save(backup, is_renamed: false)
+  press(app, " ", "Not saved")
+  expect screen(app).contains("Stone 45/48")
+  press(app, "q", "Press q again")
+  app
+}
+
+test "a change isn't written over a backup, and is once the backup is moved away" with scenarios {
+  scenarios.run(program.main, autostart: false, () => {
+    backup = make_backup()
+    app = start_overtaken(backup)
+    main_host().run_function(() => io.rename("a/b/save", "moved"))
+    press(app, " ", "Stone 42/48")
+    wait(1s)
+    expect not screen(app).contains("Not saved")
+    quit(app)
+    expect read_file("moved") == backup
+    press(start(), "", "Stone 42/48")
   })
 }
 
