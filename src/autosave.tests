@@ -1,6 +1,7 @@
 // These tests run whole games on a simulated machine, one after another or side by side.
 import file_details
 import io
+import random
 import server/scenarios {
   DiskFault, HostProcess, main_host, set_disk_fault, read_file, run_command, start_command, wait,
   write_file,
@@ -337,6 +338,46 @@ test "a change isn't written over a backup, and is once the backup is moved away
     quit(app)
     expect read_file("moved") == backup
     press(start(), "", "Stone 42/48")
+  })
+}
+
+test "whatever else is put in the save stays there, and nothing else stops a write" (seed: u32)
+    with scenarios {
+  set_time_limit(120s)
+  others = [save.finished().encode(), "hello", ""]
+  scenarios.run(program.main, autostart: false, () => {
+    var rng = random.new(seed), foreign: Text? = none
+    if rng.chance(0.5) { write_file("a/b/save", Save.of(Game.new()).encode()) }
+    app = start()
+    for _ in 0..rng.below(8) {
+      match rng.below(5) {
+        0 => {
+          other = others[rng.below(others.size)]
+          main_host().run_function(() => io.make_folders("a/b"))
+          put_in_save(other, is_renamed: rng.chance(0.5))
+          foreign = other
+        }
+        1 => {
+          main_host()
+            .run_function(() => io.remove_tree(if rng.chance(0.5) { "a" } else { "a/b/save" }))
+          foreign = none
+        }
+        2 => main_host().run_function(() => io.remove("a/b/save.lock"))
+        else => {
+          app.type_text("w")
+          wait(400ms)
+          expect screen(app).contains("Not saved") == (foreign is not none)
+        }
+      }
+
+      if foreign is some(kept) { expect read_file("a/b/save") == kept }
+    }
+
+    app.type_text(["", "w", "q"][rng.below(3)])
+    stop(app, End.all[rng.below(End.all.size)])
+    wait(1s)
+    if foreign is some(kept) { expect read_file("a/b/save") == kept }
+    app.signal(:kill)
   })
 }
 
