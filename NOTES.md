@@ -18,6 +18,7 @@
 8. Undo, redo, `g` and reopening each give a design back exactly as it was.
 9. Mirroring never alters the half that it copies from, or the middle bay.
 10. One `u` takes a mirroring back exactly.
+11. The game never overwrites a save that holds anything but what it last read or wrote there.
 
 ## Other rules that a player would notice
 - A block has upright sides, and slopes toward its neighbors. The line has to pass through the part
@@ -59,11 +60,12 @@
   Those, the shortfall and the whole of a waiting cart can be seen in any window from 80 by 24 up.
 - The save has each gorge's design and best, and the gorge that I'm in. The game reopens there, with
   the scaffolding up and the first bay selected. A best's percentage comes from its design.
-- The save is written within a second of any change, and when the game ends. Being killed at any
-  moment leaves one that opens.
+- The save is written within a second of any change, and when the game ends if it's missing or
+  behind. Being killed at any moment leaves one that opens.
 - A save is refused, and left untouched, if it can't be read, breaks a rule of building, has a best
   that isn't a bridge, or is in use by another game.
 - If writing fails, play goes on, and the screen says "Not saved" until a write succeeds. Only then
   does `q` warn, and need a second press. Any other key takes the warning back. Ctrl-C never asks.
-- A save that can be read but not written still opens. If another game writes it while this one
-  has no lock on it, this one stays "Not saved", so as not to overwrite that work.
+- A save that can be read but not written still opens.
+- While the save holds something else's work, a change stays "Not saved", even once it's undone.
+  It's written when that file is moved away, or holds what the game left there again.

@@ -46,6 +46,10 @@ beside it, ending in `.lock`, keeps a second game out.
 A save that's damaged, breaks the rules or is in use is refused and left alone. To start again, move
 it away. If it can't be written, the screen says "Not saved", and `q` asks before it quits.
 
+If something else changes the save while the game is open, as by copying a backup over it, the game
+leaves it alone. Start again to play it, or move it away to keep what's on the screen. A copy that
+lands in the very instant of a write may be missed, and overwritten.
+
 ## What's proved
 A joint is the face that a block shares with its neighbor or a cliff. A gap is a missing block, or
 two sides that share no face. The line of thrust is judged only at the joints, and not inside a
@@ -99,8 +103,9 @@ right. They stop short of the keyboard, the screen and the disk.
   changes to a bay are proved on a design, but not that the game makes the one that you asked for.
 - That a trial comes to an end.
 - That a fall gives a shortfall, and that the same figure and arrows stay while you rebuild.
-- When the save is written, that it's locked, that a refused one is left alone, and "Not saved".
-  Tests run whole games on a simulated machine, with kills, power cuts and a failing disk.
+- When the save is written, that it's locked, that one that's refused or was changed by something
+  else is left alone, and "Not saved". Tests run whole games on a simulated machine, with kills,
+  power cuts, other writers and a failing disk.
 - What's drawn. Tests read the screen back, and check the place and color of the line, the arrows
   and the marks for gaps, and the place of the stone and the cart. A part of the line that's
   above or below the window isn't shown, though its arrow is.

@@ -17,7 +17,7 @@ pub fn SavedGame.new(take game: Game, take file: SaveFile) -> SavedGame {
 
 fn SavedGame.has_unsaved_work(self) -> Bool { @written != Save.of(@game) }
 
-pub fn SavedGame.write(edit self) {
+fn SavedGame.write(edit self) {
   progress = Save.of(@game)
   @file.write(progress) catch _ {
     // It's tried again until it works, even if the change is undone meanwhile.
@@ -27,6 +27,11 @@ pub fn SavedGame.write(edit self) {
   }
 
   (@written, @game.saving) = (progress, :working)
+}
+
+// Call this as the game ends. A save that's missing is written even if nothing has changed.
+pub fn SavedGame.finish(edit self) {
+  if @has_unsaved_work() or @file.is_missing() { @write() }
 }
 
 // Call this from the view, before anything else that takes keys.

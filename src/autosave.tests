@@ -2,6 +2,7 @@
 import file_details
 import io
 import random
+import sim
 import server/scenarios {
   DiskFault, HostProcess, main_host, set_disk_fault, read_file, run_command, start_command, wait,
   write_file,
@@ -338,6 +339,32 @@ test "a change isn't written over a backup, and is once the backup is moved away
     quit(app)
     expect read_file("moved") == backup
     press(start(), "", "Stone 42/48")
+  })
+}
+
+test "a backup that lands while a write waits for the disk is kept" with scenarios {
+  scenarios.run(program.main, autostart: false, () => {
+    app = start()
+    set_disk_fault(:slow(2s))
+    app.type_text(" ")
+    wait(1s)
+    write_file("a/b/save", "the backup")
+    press(app, "", "Not saved")
+    expect read_file("a/b/save") == "the backup"
+    app.signal(:kill)
+  })
+}
+
+test "a write that fails halfway isn't taken for something else's" with scenarios {
+  scenarios.run(program.main, autostart: false, () => {
+    app = start()
+    set_disk_fault(:error_after(each(0, 1)))
+    press(app, " ", "Not saved")
+    press(app, " ", "Stone 42/48")
+    wait(1s)
+    set_disk_fault(:ok)
+    quit(app)
+    expect saved_blocks() == 2
   })
 }
 

@@ -33,7 +33,7 @@ fn run_on_screen(edit state: SavedGame) -> ui.Ending {
       },
     )
 
-    as_cleanup(() => state.write())
+    as_cleanup(() => state.finish())
     ending
   })
 

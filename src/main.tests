@@ -57,3 +57,15 @@ test "after a panic in a trial, the game goes on and r restores the design" {
   expect run_on_screen(edit state) is :quit
   expect state.game.design().bays.count(bay => bay.is_laid()) == 3
 }
+
+test "a write that shares its event with a panic isn't taken for something else's" {
+  run_as_written()
+  (file, _) = save_file.open(save_file.usual_place())
+  var state = SavedGame.new(game.broken(), file)
+  var dropped = copy state  // as the screen drops it after a panic
+  dropped.finish()
+  state.game.act(:restore)
+  state.game.act(:change(:lay))
+  state.finish()
+  expect state.game.saving is :working
+}

@@ -1,4 +1,5 @@
 // The save on disk, which only one game at a time may have open.
+import file_changes { Snapshot }
 import file_details
 import io
 import settings
@@ -22,16 +23,31 @@ pub shared port Locks = LockHolder { hold }
 pub type LockHolder { lock: io.Lock? = none }
 default Locks = LockHolder {}
 
-fn LockHolder.hold(edit self, take lock: io.Lock?) { @lock = lock }
+fn LockHolder.hold(edit self, take lock: io.Lock) { @lock = lock }
+
+// The screen also drops an event's state if it panics, but what it wrote stays written.
+pub shared port Own = OwnContents { has, confirm, attempt }
+default Own = OwnContents {}
+
+pub type OwnContents {
+  confirmed: List<u8>? = none,  // what this game last read or wrote
+  attempted: List<u8>? = none,  // a later write, which may be in the file even though it failed
+}
+
+fn OwnContents.has(self, contents: List<u8>) -> Bool {
+  contents == @confirmed or contents == @attempted
+}
+
+fn OwnContents.confirm(edit self, take contents: List<u8>) {
+  (@confirmed, @attempted) = (contents, none)
+}
+
+fn OwnContents.attempt(edit self, take contents: List<u8>) { @attempted = contents }
 
 pub type SaveFile {
   place: Place,
   locked: unix.Metadata? = none,  // the file that this game has locked
-  contents: List<u8>? = none,     // what this game last read or wrote
 }
-
-// Another game may have written the save while this one didn't have the lock.
-pub data Overtaken {}
 
 pub data Refused { reason: LogLine }
 
@@ -48,25 +64,33 @@ pub fn open(take place: Place) -> (SaveFile, Game) {
     if e.reason is :busy { fail Refused { reason: "another game has it open" } }
   }
 
-  file.contents = file.read() catch e { fail Refused { reason: "{e.reason}" } }
-  some(found) = file.contents else return (file, Game.new())
+  contents = file.read() catch e { fail Refused { reason: "{e.reason}" } }
+  some(found) = contents else return (file, Game.new())
+  Own.confirm(found)
   state = Save.decode(found).resume() catch Flaw(flaw) { fail Refused { reason: flaw.message } }
   (file, state)
 }
 
+// Fails with `changed`, and leaves the save alone, if it holds what this game didn't read or write.
 pub fn SaveFile.write(edit self, progress: Save) {
-  if not @has_lock() {
-    @lock()
-    is_as_left = (@read() is not some(found) or found == @contents) catch _ { false }
-    if not is_as_left {
-      @unlock()
-      fail Overtaken {}
-    }
+  found = @read()
+  if found is some(there) {
+    if not Own.has(there) { fail io.error(@place.path, :changed) }
+    Own.confirm(there)
   }
 
+  if not @has_lock() { @lock() }
   contents = progress.encode().into_bytes()
-  io.save(@place.path, contents)
-  @contents = contents
+  Own.attempt(contents)
+
+  // The disk may be slow, so this looks again just before it replaces the file.
+  Snapshot { bytes: found }.replace_if_unchanged(@place.path, contents)
+  Own.confirm(contents)
+}
+
+// False if the disk can't say.
+pub fn SaveFile.is_missing(self) -> Bool {
+  (io.stat(@place.path) is none) catch _ { false }
 }
 
 // None if there's no save yet.
@@ -93,9 +117,4 @@ fn SaveFile.lock(edit self) {
   lock = io.lock(@lock_path(), 0s)
   @locked = file_details.metadata_of(lock.file)
   Locks.hold(lock)
-}
-
-fn SaveFile.unlock(edit self) {
-  @locked = none
-  Locks.hold(none)
 }
