@@ -173,6 +173,13 @@ test "a bad save is refused in one line that names it, and is left as it was" wi
   })
 }
 
+test "a path that can't be saved to is refused, and nothing is made" with scenarios {
+  scenarios.run(program.main, autostart: false, () => {
+    check_refused(each("saves/", "z/../up.json"), "folder")
+    expect main_host().run_function(() => io.list_names(".")).is_empty()
+  })
+}
+
 test "a second game on a save is refused under any name, and the first still saves" with scenarios {
   scenarios.run(program.main, autostart: false, () => {
     first = start()
@@ -339,6 +346,44 @@ test "a change isn't written over a backup, and is once the backup is moved away
     quit(app)
     expect read_file("moved") == backup
     press(start(), "", "Stone 42/48")
+  })
+}
+
+// Presses q at the warning, which has to give this reason, as does the closing line.
+fn quit_unsaved(app: HostProcess, reason: Str) {
+  expect screen(app).lines()[22].lower_ascii().contains(reason)
+  app.type_text("q")
+  expect app.wait_for_exit(1s) == 1
+  expect app.terminal_output().contains("couldn't write the save a/b/save: {reason}")
+}
+
+test "quitting with a change that a backup is in the way of says so, and fails" with scenarios {
+  scenarios.run(program.main, autostart: false, () => {
+    backup = make_backup()
+    quit_unsaved(start_overtaken(backup), "the save was changed by something else")
+    expect read_file("a/b/save") == backup
+  })
+}
+
+fn replace_folder_by_file() {
+  main_host().run_function(() => io.remove_tree("a/b"))
+  write_file("a/b", "")
+}
+
+test "if the save's folder becomes a file, quitting says so, and Ctrl-C keeps its code"
+    with scenarios {
+  reason = "part of the save's path isn't a folder"
+  scenarios.run(program.main, autostart: false, () => {
+    app = start()
+    replace_folder_by_file()
+    press(app, " ", "Not saved")
+    if each(End.key, :ctrl_c) is :key {
+      press(app, "q", "Press q again")
+      quit_unsaved(app, reason)
+    } else {
+      stop(app, :ctrl_c)
+      expect app.wait_for_exit(1s) == 130 and app.terminal_output().contains(reason)
+    }
   })
 }
 
