@@ -4,8 +4,8 @@ import io
 import random
 import sim
 import server/scenarios {
-  DiskFault, HostProcess, main_host, set_disk_fault, read_file, run_command, start_command, wait,
-  write_file,
+  DiskFault, HostProcess, main_host, set_disk_fault, read_file, remove_file, run_command,
+  start_command, wait, write_file,
 }
 import extra/tui
 import ./design { Bay }
@@ -177,6 +177,30 @@ test "a path that can't be saved to is refused, and nothing is made" with scenar
   scenarios.run(program.main, autostart: false, () => {
     check_refused(each("saves/", "z/../up.json"), "folder")
     expect main_host().run_function(() => io.list_names(".")).is_empty()
+  })
+}
+
+fn all_names() -> List<Text> {
+  main_host().run_function(() => io.walk(".", _ => true).map(entry => entry.name))
+}
+
+test "any path is either saved to, or refused with nothing made" with scenarios {
+  set_time_limit(120s)
+  names = ["new", "old", "link", ".", "..", ""]
+  path = "x/y/z/{each(names)}/{each(names)}/{each(names)}"
+  scenarios.run(program.main, autostart: false, () => {
+    write_file("x/y/z/old/file", "")
+    main_host().run_function(() => file_details.make_symlink("gone/save", "x/y/z/link"))
+    before = all_names()
+    app = start_command("--save {path}", has_terminal: true)
+    if app.wait_for_exit(100ms) is some(code) {
+      expect code == 1 and app.terminal_output().contains("can't use the save")
+      expect all_names() == before
+    } else {
+      app.type_text(" ")
+      quit(app)
+      expect saved_blocks(path) == 1
+    }
   })
 }
 
@@ -384,6 +408,64 @@ test "if the save's folder becomes a file, quitting says so, and Ctrl-C keeps it
       stop(app, :ctrl_c)
       expect app.wait_for_exit(1s) == 130 and app.terminal_output().contains(reason)
     }
+  })
+}
+
+table Trouble    | reason: Str {
+  full_disk      | "the disk is full"
+  failing_disk   | "the system reported an error"
+  closed_folder  | "access is denied"
+  folder_is_file | "part of the save's path isn't a folder"
+  save_is_folder | "the save isn't a plain file"
+  other_game     | "something else is using the save"
+  other_contents | "the save was changed by something else"
+}
+
+// Removes the save, and keeps it from being written anew.
+fn cause(trouble: Trouble) {
+  remove_file("a/b/save")
+  match trouble {
+    :full_disk => set_disk_fault(:full)
+    :failing_disk => set_disk_fault(:error, checks_next_run: false)
+    :closed_folder => main_host().run_function(() => file_details.chmod("a/b", 0o500))
+    :folder_is_file => replace_folder_by_file()
+    :save_is_folder => write_file("a/b/save/file", "")
+    :other_game => {
+      remove_file("a/b/save.lock")
+      _ = start()
+    }
+    :other_contents => write_file("a/b/save", "hello")
+  }
+}
+
+test "whatever keeps a change out of the save, q warns with the reason and then fails"
+    with scenarios {
+  scenarios.run(program.main, autostart: false, () => {
+    app = start()
+    trouble = each(Trouble.all)
+    cause(trouble)
+    press(app, each(" q", " ?q", "nq"), "Press q again")
+    quit_unsaved(app, trouble.reason)
+  })
+}
+
+test "a change isn't saved if its save has gone, and can't be written anew" with scenarios {
+  scenarios.run(program.main, autostart: false, () => {
+    app = start()
+    app.type_text(" ")
+    wait(1s)
+    trouble = each(Trouble.full_disk, :failing_disk, :closed_folder, :folder_is_file, :other_game)
+    cause(trouble)
+    press(app, "q", "Press q again")
+    quit_unsaved(app, trouble.reason)
+  })
+}
+
+test "with no change, q quits at once whatever the trouble" with scenarios {
+  scenarios.run(program.main, autostart: false, () => {
+    app = start()
+    cause(each(Trouble.all))
+    quit(app)
   })
 }
 
