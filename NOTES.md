@@ -64,6 +64,8 @@
   behind. Being killed at any moment leaves one that opens.
 - A save is refused, and left untouched, if it can't be read, breaks a rule of building, has a best
   that isn't a bridge, or is in use by another game.
+- A path is refused, and nothing is made, if it can only name a folder, or leads through a missing
+  folder that the game won't make: one that `..` follows, or that a link points to.
 - If writing fails, play goes on, and the screen says "Not saved" until a write succeeds. Only then
   does `q` warn, and need a second press. Any other key takes the warning back. Ctrl-C never asks.
 - A save that can be read but not written still opens.

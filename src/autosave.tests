@@ -175,8 +175,9 @@ test "a bad save is refused in one line that names it, and is left as it was" wi
 
 test "a path that can't be saved to is refused, and nothing is made" with scenarios {
   scenarios.run(program.main, autostart: false, () => {
+    before = all_names()
     check_refused(each("saves/", "z/../up.json"), "folder")
-    expect main_host().run_function(() => io.list_names(".")).is_empty()
+    expect all_names() == before
   })
 }
 

@@ -53,15 +53,22 @@ pub data Refused { reason: LogLine }
 
 // Fails with Refused, and never changes the save.
 pub fn open(take place: Place) -> (SaveFile, Game) {
+  if place.path.name() is none or place.path.display().ends_with("/") {
+    fail Refused { reason: "it can only be a folder" }
+  }
+
   var file = SaveFile { place }
 
   // No lock is left beside what can't be a save, such as a folder. What's read counts only once
   // it's locked.
-  _ = file.read() catch e { fail Refused { reason: "{e.reason}" } }
+  is_new = (file.read() is none) catch e { fail Refused { reason: "{e.reason}" } }
+  if is_new and file.is_dead_link() { fail Refused { reason: "it's a link that leads nowhere" } }
 
   // A save that can't be written can still be played, and each write tries for the lock again.
+  // That's no use if the path itself leads nowhere, as through a folder that won't be made.
   file.lock() catch e {
     if e.reason is :busy { fail Refused { reason: "another game has it open" } }
+    if is_new and e.reason is :missing | :invalid { fail Refused { reason: "{e.reason}" } }
   }
 
   contents = file.read() catch e { fail Refused { reason: "{e.reason}" } }
@@ -100,6 +107,12 @@ fn SaveFile.read(self) -> List<u8>? {
   }
 
   file.read_all()
+}
+
+// A link into a folder that's missing is reported as denied.
+fn SaveFile.is_dead_link(self) -> Bool {
+  _ = file_details.resolve_link(@place.path) catch e { return e.reason is :denied }
+  false
 }
 
 // Each write puts a new file at the save's name, so the lock is on one beside it. A link is
