@@ -19,6 +19,7 @@
 9. Mirroring never alters the half that it copies from, or the middle bay.
 10. One `u` takes a mirroring back exactly.
 11. The game never overwrites a save that holds anything but what it last read or wrote there.
+12. `q` never exits with 0 while a change of mine is unsaved.
 
 ## Other rules that a player would notice
 - A block has upright sides, and slopes toward its neighbors. The line has to pass through the part
@@ -68,6 +69,8 @@
   folder that the game won't make: one that `..` follows, or that a link points to.
 - If writing fails, play goes on, and the screen says "Not saved" until a write succeeds. Only then
   does `q` warn, and need a second press. Any other key takes the warning back. Ctrl-C never asks.
+- If my changes were written but the save has since been removed, `q` writes it anew, and warns if it
+  can't. With no change of mine, `q` never warns, and exits with 0.
 - A save that can be read but not written still opens.
 - While the save holds something else's work, a change stays "Not saved", even once it's undone.
   It's written when that file is moved away, or holds what the game left there again.

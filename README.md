@@ -44,7 +44,10 @@ Each gorge's design and best, and the gorge that you're in, are saved as you pla
 beside it, ending in `.lock`, keeps a second game out.
 
 A save that's damaged, breaks the rules or is in use is refused and left alone. To start again, move
-it away. If it can't be written, the screen says "Not saved", and `q` asks before it quits.
+it away. A path that could never be saved to, such as `saves/`, is refused too.
+
+If a change can't be written, the screen says "Not saved", and `q` says why before it quits. A second
+`q` gives the reason on standard error too, and exits with 1.
 
 If something else changes the save while the game is open, as by copying a backup over it, the game
 leaves it alone. Start again to play it, or move it away to keep what's on the screen. A copy that
@@ -104,8 +107,8 @@ right. They stop short of the keyboard, the screen and the disk.
 - That a trial comes to an end.
 - That a fall gives a shortfall, and that the same figure and arrows stay while you rebuild.
 - When the save is written, that it's locked, that one that's refused or was changed by something
-  else is left alone, and "Not saved". Tests run whole games on a simulated machine, with kills,
-  power cuts, other writers and a failing disk.
+  else is left alone, which paths are refused, "Not saved" and its reason, and the exit code. Tests
+  run whole games on a simulated machine, with kills, power cuts, other writers and a failing disk.
 - What's drawn. Tests read the screen back, and check the place and color of the line, the arrows
   and the marks for gaps, and the place of the stone and the cart. A part of the line that's
   above or below the window isn't shown, though its arrow is.

@@ -243,7 +243,8 @@ test "while the save can't be written, q warns, and only a second q straight aft
     press(app, "q", "Press q again")
     wait(2s)
     expect screen(app).contains("Not saved") and not screen(app).contains("Esc goes back")
-    quit(app)
+    app.type_text("q")
+    expect app.wait_for_exit(1s) == 1
     expect app.terminal_output().contains("couldn't write the save")
   })
 }
@@ -269,7 +270,7 @@ test "q warns of a change that can't be saved, however soon it follows" with sce
     set_disk_fault(:full)
     press(app, " q", "Press q again")
     expect screen(app).contains("Not saved")
-    quit(app)
+    quit_unsaved(app, "the disk is full")
   })
 }
 
@@ -309,7 +310,7 @@ test "a game that has lost its lock never overwrites what another has saved" wit
     quit(second)
     wait(1s)
     press(first, "q", "Press q again")
-    quit(first)
+    quit_unsaved(first, "the save was changed by something else")
     press(start(), "", "(best 81%)")
   })
 }

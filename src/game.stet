@@ -51,8 +51,8 @@ pub type Game {
 
 pub type Saving =
   | working
-  | failing  // the last write failed
-  | warned   // it did, and the last key was one that asked to quit
+  | failing(reason: LogLine)  // the last write failed
+  | warned(reason: LogLine)   // it did, and the last key was one that asked to quit
 
 pub type Action =
   | left

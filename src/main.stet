@@ -59,9 +59,12 @@ fn main() -> u8 {
     return io.report(1, "arch: can't use the terminal: {e}")
   }
 
-  if state.game.saving is not :working { Log.line("arch: couldn't write the save {place.path}") }
+  if state.game.saving is :failing(reason) | :warned(reason) {
+    Log.line("arch: couldn't write the save {place.path}: {reason}")
+  }
+
   match ending {
-    :quit => 0
+    :quit => if state.has_unsaved_work() { 1 } else { 0 }
     :interrupted => 130  // as a shell reports Ctrl-C
   }
 }

@@ -3,6 +3,7 @@ import file_changes { Snapshot }
 import file_details
 import io
 import settings
+import system { FsError }
 import unix
 import ./game { Game }
 import ./save { Flaw, Save }
@@ -93,6 +94,18 @@ pub fn SaveFile.write(edit self, progress: Save) {
   // The disk may be slow, so this looks again just before it replaces the file.
   Snapshot { bytes: found }.replace_if_unchanged(@place.path, contents)
   Own.confirm(contents)
+}
+
+// Why a write failed. It has to fit on one row with the warning, in 80 columns.
+pub fn explain(failure: FsError) -> LogLine {
+  match failure {
+    :changed => "the save was changed by something else"
+    :busy => "something else is using the save"
+    :not_folder => "part of the save's path isn't a folder"
+    :is_folder | :not_file => "the save isn't a plain file"
+    :link => "the save is a link that isn't followed"
+    else => "{failure}"
+  }
 }
 
 // False if the disk can't say.

@@ -53,7 +53,7 @@ pub fn show(edit state: Game, has_color: Bool = true) {
       return true
     }
 
-    if state.saving is :warned { state.saving = :failing }
+    if state.saving is :warned(reason) { state.saving = :failing(reason) }
     if state.is_help_open { return false }
     :key(key, :plain) = event else return false
     action = action_for(key) else return false
@@ -86,8 +86,8 @@ pub fn is_quit_key(event: tui.Event) -> Bool { event is :key(:char('q'), :plain)
 
 // The help is closed, since it could hide the warning.
 fn ask_to_quit(edit state: Game) {
-  if state.saving is :failing {
-    (state.saving, state.is_help_open) = (:warned, false)
+  if state.saving is :failing(reason) {
+    (state.saving, state.is_help_open) = (:warned(reason), false)
   } else {
     ui.quit()
   }
@@ -125,7 +125,10 @@ fn readout(state: Game) {
 }
 
 fn status(state: Game) -> (Text, Style) {
-  if state.saving is :warned { return ("Press q again to quit without saving.", warning) }
+  if state.saving is :warned(reason) {
+    return ("Press q again to quit without saving. {as_sentence(reason)}", warning)
+  }
+
   if state.trial is some(current) { return trial_status(state, current) }
   if state.refusal is some(refusal) { return (refusal.message, warning) }
   if not arch.open_joints(state.design()).is_empty() {
@@ -133,6 +136,11 @@ fn status(state: Game) -> (Text, Style) {
   }
 
   (state.design().gorge.advice, usual)
+}
+
+fn as_sentence(phrase: Str) -> Text {
+  first = phrase.first_bytes(1)
+  "{first.upper_ascii()}{phrase[first.size..]}."
 }
 
 fn trial_status(state: Game, current: Trial) -> (Text, Style) {

@@ -1,8 +1,10 @@
 // A Session runs the view with no terminal.
 import random
+import system { FsError }
 import ./arch { Cart }
 import ./design { Change, Design }
 import ./model
+import ./save_file
 import ./solutions
 
 const up = "\x1b[A"
@@ -433,7 +435,7 @@ test "there's no shortfall after a gap, or if the scaffolding is back before the
 
 test "the bay's numbers, the shortfall and Not saved fit together, and the last fits any window" {
   var player = Player {}
-  player.state.saving = :failing
+  player.state.saving = :failing("the disk is full")
   _ = player.press("nnnnnnn{lay_all}")
   _ = player.pull()
   screen = player.press("r{"b".repeat(10)}")
@@ -441,6 +443,14 @@ test "the bay's numbers, the shortfall and Not saved fit together, and the last 
   player.session.resize((40, 13))
   expect shows(player.press("q"), ["Not saved", "Press q again to quit without saving."])
   expect not player.session.has_quit()
+}
+
+test "the warning and any reason for it read in full at 80 columns" {
+  var player = Player {}
+  reason = save_file.explain(each(FsError.all))
+  player.state.saving = :failing(reason)
+  expect player.press("q").lines()[22].lower_ascii()
+    == " press q again to quit without saving. {reason}.".lower_ascii()
 }
 
 test "q quits from the help too" {
