@@ -415,6 +415,43 @@ test "a fall by hinges says how far short it was, for as long as the arrows stay
   expect not player.press(each("n", "np", "x\rr")).contains("% short")
 }
 
+// The figure, and how many arrows are in the picture.
+fn marks(screen: Str) -> (Bool, Int) {
+  picture = screen.lines()[..22].join("\n")
+  (picture.contains(" 19% short"), picture.count("▲") + picture.count("▼"))
+}
+
+test "the figure and the arrows go once the design is the best or has no block, until a fall" {
+  var player = Player {}
+  shown = (true, 4)
+  gone = (false, 0)
+  _ = player.press("n{lay_all}{left.repeat(7)}bbb{right}bbb{right}bbb")
+  expect player.pull().contains("16% of the depth to spare")
+  _ = player.press("rvvv{left}vvv{left}vvv")
+  expect marks(player.pull()) == shown
+  expect marks(player.press("r{"u".repeat(8)}")) == shown
+
+  for (keys, ballast) in [(Text("u"), "Ballast 7/16"), ("y".repeat(9), "Ballast 16/16")] {
+    screen = player.press(keys)
+    expect screen.contains(ballast) and marks(screen) == gone
+  }
+
+  expect marks(player.pull()) == shown
+  expect marks(player.press("rg")) == gone
+  _ = player.press("u")
+  _ = player.pull()
+  expect marks(player.press("r")) == shown
+  expect marks(player.press("c")) == gone and marks(player.press(" ")) == gone
+}
+
+test "the figure and the arrows stay until the last block goes, by whichever key" {
+  var player = Player {}
+  _ = player.press("n{lay_all}")
+  _ = player.pull()
+  expect marks(player.press("r{"x{left}".repeat(12)}w")) == (true, 4)
+  expect marks(player.press(each("x", "<"))) == (false, 0)
+}
+
 test "the shortfall is that of the cart's worst place, and not of where it fell" {
   var player = Player {}
   _ = player.press("nnnn{lay_all}\r")
