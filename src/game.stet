@@ -49,6 +49,21 @@ pub type Game {
     }
   }
 
+  // Rule 13. A game starts with no fall's marks, and nothing leaves them where they don't belong.
+  claim every pub method {
+    was_sound = old @trial is not none
+      or old @last_verdict is none
+      or may_be_marked(old @designs[@level], old @bests[@level])
+    if was_sound and @trial is none and @last_verdict is not none {
+      may_be_marked(@designs[@level], @bests[@level])
+    }
+  }
+
+// A fall's figure and arrows don't belong on the best bridge, or where there's no block.
+spec fn may_be_marked(design: Design, best: Bridge?) -> Bool {
+  design.bays != best?.design.bays and any bay in design.bays { bay.depth > 0 }
+}
+
 pub type Saving =
   | working
   | failing(reason: LogLine)  // the last write failed
@@ -82,6 +97,8 @@ pub fn Game.resume(take designs: List<Design>, take bests: List<Bridge?>, level:
   proved require every at, best in bests {
     if best is some(kept) { identical(kept.design.gorge, gorges.all[at]) }
   }
+
+  claim result.last_verdict is none
 
   Game { histories: List.filled(designs.size, History.new()), designs, bests, level }
 }
@@ -175,6 +192,13 @@ pub fn Game.act(edit self, action: Action) {
     @trial is none and @level == old @level and @cursor == old @cursor
   }
 
+  // Rebuilding never brings a fall's marks back, and keeps them for as long as it may.
+  claim if (action is :left | :right or is_building) and old @trial is none {
+    is_kept = may_be_marked(@design(), @bests[@level])
+    identical(@last_verdict, if is_kept { old @last_verdict } else { none })
+      and @last_margin == old @last_margin
+  }
+
   @refusal = none
   match action {
     :left | :right | :change(_) | :travel(_) | :clear | :recall_best | :mirror(_)
@@ -209,6 +233,8 @@ pub fn Game.shortfall(self) -> Int? {
   claim if @trial is some(current) and result is some(percent) {
     has_margin(current.design, -percent)
   }
+
+  claim if @trial is none and @last_verdict is none { result is none }
 
   if @trial is some(current) {
     if current.phase is :striking or current.verdict.outcome is not :hinges(_) { return none }
