@@ -20,6 +20,7 @@
 10. One `u` takes a mirroring back exactly.
 11. The game never overwrites a save that holds anything but what it last read or wrote there.
 12. `q` never exits with 0 while a change of mine is unsaved.
+13. My best bridge is never shown as falling short.
 
 ## Other rules that a player would notice
 - A block has upright sides, and slopes toward its neighbors. The line has to pass through the part

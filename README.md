@@ -30,7 +30,8 @@ hold Space until every bay has a block, and press Enter.
 
 The line is green near the middle of the stone, yellow near an edge and red outside. If the arch
 falls, ▲ and ▼ mark where the best line escapes, and they stay there while you rebuild. So does a
-figure such as "19% short", which is how much deeper every joint would have had to be.
+figure such as "19% short", which is how much deeper every joint would have had to be. Both go once
+the design is your best bridge or has no block left, and only another fall brings them back.
 
 Mirroring copies each bay's height, depth and ballast, and leaves a middle bay alone. It's refused
 if the copy would need more stone or ballast than the gorge has, or would be in a ship's way.
@@ -74,6 +75,9 @@ right. They stop short of the keyboard, the screen and the disk.
 - **The best.** A best is always such a bridge, for its own gorge. It's never lost in play, and is
   only replaced by a better design that has just won. After a win, the best is at least as good as
   the design that won.
+- **A fall's marks.** While you build, the game has no arrows or shortfall to show for a design that
+  is the best or has no block. Otherwise rebuilding leaves them as they are, and never brings them
+  back.
 - **Undo.** Each change to a design is one step, which drops what could be redone. Undo and redo
   give back that step's design exactly, and select its bay, if it has one. `g` gives back the best
   exactly.
@@ -105,7 +109,8 @@ right. They stop short of the keyboard, the screen and the disk.
 - That each key does its job, including which way `>` and `<` copy. Raising, thinning and the other
   changes to a bay are proved on a design, but not that the game makes the one that you asked for.
 - That a trial comes to an end.
-- That a fall gives a shortfall, and that the same figure and arrows stay while you rebuild.
+- That a fall gives a shortfall, that restoring keeps the same figure and arrows, and that a bridge
+  shows neither during its trial.
 - When the save is written, that it's locked, that one that's refused or was changed by something
   else is left alone, which paths are refused, "Not saved" and its reason, and the exit code. Tests
   run whole games on a simulated machine, with kills, power cuts, other writers and a failing disk.

@@ -218,6 +218,12 @@ pub fn Game.act(edit self, action: Action) {
       (@last_verdict, @last_margin) = (ended.verdict, ended.least_margin)
     }
   }
+
+  if @is_at_best() or not @design().bays.any(bay => bay.is_laid()) { @last_verdict = none }
+}
+
+fn Game.is_at_best(self) -> Bool {
+  @bests[@level] is some(best) and best.design.bays == @design().bays
 }
 
 // Whether a tick would change anything that can be seen.

@@ -532,6 +532,23 @@ test "the whole game can be won from the keyboard" {
   }
 }
 
+test "a bridge is never shown as falling short at any moment of its trial" {
+  level = each(0..8)
+  fresh = Game.new()
+  var designs = copy fresh.designs
+  designs[level] = solutions.bridge(level)
+  var state = Game.resume(designs, fresh.bests, level)
+  for action in [Action.go_on, :restore, :go_on] {
+    state.act(action)
+    while state.is_moving() {
+      expect state.shortfall() is none and state.trial?.verdict.stands() == true
+      state.tick()
+    }
+
+    expect state.shortfall() is none and state.bests[level] is not none
+  }
+}
+
 test "a gorge with a cart isn't bridged until the cart is across" {
   var player = Player {}
   expect player.press("nnnn{lay_all}\r").contains("Cart 24")
