@@ -259,6 +259,35 @@ test "a copy that doesn't fit is refused in full, with the reason, and isn't a s
   expect player.state.designs == before.designs and player.state.histories == before.histories
 }
 
+// Returns the message after these keys, and checks the supply in the title.
+fn Player.message(edit self, keys: Str, supply: Str) -> Text {
+  screen = @press(keys)
+  expect screen.lines()[0].contains(supply)
+  screen.lines()[22].trim()
+}
+
+test "+ says to thin another block only if one can be thinned" {
+  var player = Player {}
+  expect player.message("nnn{" ".repeat(15)}++", "Stone 0/31")
+    == "Not enough stone. The supply is used up."
+  expect player.message("{left}+", "Stone 0/31").contains("Thin another block")
+}
+
+test "b says to take ballast off another block only if one has some" {
+  var player = Player {}
+  expect player.message(" {left}{"b".repeat(13)}", "Ballast 0/12")
+    == "No ballast left. The supply is used up."
+  expect player.message("{right} {left}b", "Ballast 0/12").contains("Take some off another block")
+}
+
+test "a mirroring says to thin the middle block if the half can't be thinned" {
+  var player = Player {}
+  expect player.message("nnn{right.repeat(7)}{" ".repeat(8)}{left.repeat(7)}++<", "Stone 13/31")
+    == "Not enough stone for the copy. Thin the middle block."
+  expect player.press("-<").contains("Stone 0/31")
+  expect player.message("u{right}+<", "Stone 13/31").contains("Thin the half that you're copying")
+}
+
 test "a margin that's a whole percentage isn't rounded down any further" {
   var player = Player {}
   _ = player.press("{lay_all}{left}{up}{left}{up}{left.repeat(9)}{up}\r")
