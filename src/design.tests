@@ -1,3 +1,4 @@
+import random
 import ./gorge { Ship }
 import ./gorges
 
@@ -104,4 +105,93 @@ test "a copy can touch a mast that's off center, but can't go below it, even wit
   expect design.mirrored(from).bays[design.bays.size - 1 - twin] == Bay { base: 26 }
   design.apply(twin, :lower)
   expect design.mirrored(from) fails Refusal.copy_too_low
+}
+
+// A few bays are changed a great deal, so that the supplies and the crane's reach run out.
+fn drawn_design(edit rng: random.Rng) -> Design {
+  var design = Design.new(gorges.all[rng.below(gorges.all.size)])
+  size = design.bays.size
+  for at in 0..[0, size / 2 + 1, size - 1, size][rng.below(4)] { design.apply(at, :lay) }
+  for _ in 0..rng.below(6) {
+    at = if rng.chance(0.3) { size / 2 } else { rng.below(size) }
+    change = Change.all[rng.below(Change.all.size)]
+    design.apply(at, :lay) catch _ {}
+    for _ in 0..[1, 2, 70][rng.below(3)] {
+      design.apply(at, change) catch _ {}
+    }
+  }
+
+  design
+}
+
+fn Design.allows(self, at: Size, change: Change) -> Bool {
+  var tried = copy self
+  tried.apply(at, change) catch _ { return false }
+  true
+}
+
+// The bays in this range where the change can be made.
+fn Design.places_for(self, change: Change, start: Size, end: Size) -> List<Size> {
+  List.filled_by(end - start, offset => Size(start + offset)).filter(at => @allows(at, change))
+}
+
+// Each piece of advice is read from the words that the player sees, and then tried.
+fn check_change_advice(design: Design, at: Size, refusal: Refusal) {
+  words = refusal.message
+  size = design.bays.size
+  if words.contains("no block here") {
+    expect words.contains("Space lays one") == design.allows(at, :lay)
+  } else if words.contains("Not enough stone") {
+    expect words.contains("Thin another block")
+      == design.places_for(:thin, 0, size).any(other => other != at)
+    if words.contains("used up") { expect design.stone_left() == 0 }
+  } else if words.contains("No ballast left") {
+    expect words.contains("Take some off another block")
+      == design.places_for(:remove_ballast, 0, size).any(other => other != at)
+    expect design.ballast_left() == 0
+  }
+}
+
+fn check_mirror_advice(design: Design, from: Half, refusal: Refusal) {
+  words = refusal.message
+  size = design.bays.size
+  (start, end) = if from is :left { (0, size / 2) } else { (size - size / 2, size) }
+  if words.contains("Not enough stone") {
+    can_thin_half = not design.places_for(:thin, start, end).is_empty()
+    expect words.contains("Thin the half") == can_thin_half
+    expect words.contains("Thin the middle block") != can_thin_half
+    expect can_thin_half or (size % 2 == 1 and design.allows(size / 2, :thin))
+  } else if words.contains("Not enough ballast") {
+    expect not design.places_for(:remove_ballast, start, end).is_empty()
+  } else {
+    // Only raising a bay whose copy is under a mast is any help.
+    is_any_help = design.places_for(:raise, start, end)
+      .any(at => design.bays[at].base < design.gorge.headroom(size - 1 - at))
+    expect words.contains("Raise the half") == is_any_help
+  }
+}
+
+test "a refusal gives its advice just when that can be followed" (seed: u32) {
+  set_time_limit(120s)
+  var rng = random.new(seed)
+  for _ in 0..10 {
+    design = drawn_design(edit rng)
+    for at in 0..design.bays.size {
+      for change in Change.all {
+        var tried = copy design
+        tried.apply(at, change) catch refusal { check_change_advice(design, at, refusal) }
+      }
+    }
+
+    for from in Half.all {
+      _ = design.mirrored(from) catch refusal {
+        check_mirror_advice(design, from, refusal)
+        continue
+      }
+    }
+  }
+}
+
+test "every refusal reads in full at 80 columns, after the margin" {
+  expect each(Refusal.all).message.char_count() < 80
 }
