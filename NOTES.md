@@ -1,10 +1,7 @@
 # Notes
 
 ## Open questions about the spec
-- Should a mirroring that doesn't fit do something other than be refused? The ticket doesn't cover a
-  copy that needs more stone or ballast than the gorge has (rule 3), or that puts a bay below a
-  ship's mast, which a save can't hold (rule 8). For now it's refused whole, and the game says why.
-  A player meets this in gorge 4, where `>` is refused until bays 4 and 5 are as high as the mast.
+None.
 
 ## Rules that must always hold
 1. If any line of thrust fits inside my arch, it stands. If none does, it falls.
@@ -21,6 +18,7 @@
 11. The game never overwrites a save that holds anything but what it last read or wrote there.
 12. `q` never exits with 0 while a change of mine is unsaved.
 13. My best bridge is never shown as falling short.
+14. A refusal's reason is true, and its advice can be followed.
 
 ## Other rules that a player would notice
 - A block has upright sides, and slopes toward its neighbors. The line has to pass through the part
@@ -39,6 +37,8 @@
 - A block is laid 3 deep, or 2 where stone is short, and can't be thinner than 2.
 - The middle of a block can't go below a ship's mast or near the water, and neither it nor its
   ballast can go above the crane's reach. A sloping block's corners can.
+- A refusal gives its advice if a first step of it can be taken, even if that won't be enough. That
+  goes for "Space lays one", and for raising a half whose copy would be in a ship's way, too.
 - The bar of keys always offers help and quitting. A narrow window drops other keys to make room.
 - Each gorge has a ship, so a flat row, which would stand under any load, can't be built.
 - Every gorge is open from the start. The view doesn't zoom to follow a line that leaves it.
@@ -46,7 +46,8 @@
   key that changes no design isn't a step, and a new change drops what could be redone.
 - `>` gives each bay of the right half the height, depth and ballast of its twin on the left, even
   one with no block, and `<` does the reverse. Heights aren't adjusted for uneven banks. What the
-  replaced half held counts toward the copy.
+  replaced half held counts toward the copy. One that doesn't fit is refused whole, with the reason,
+  and isn't a step.
 - Undoing or redoing a change selects its bay. `c`, `g`, `<` and `>` are one change each, and leave
   the selection alone, even when they're undone or redone.
 - `u`, `y`, `c`, `g`, `<` and `>` do nothing while the scaffolding is out, and otherwise say so if

@@ -118,7 +118,8 @@ right. They stop short of the keyboard, the screen and the disk.
   and the marks for gaps, and the place of the stone and the cart. A part of the line that's
   above or below the window isn't shown, though its arrow is.
 - That what the hint after a fall says to do helps at the arrows that it names.
-- The line that's shown across a gap, the reason given for a refusal, other messages and the fall.
+- That a refusal's reason is true, and that its advice is given just when it can be followed.
+- The line that's shown across a gap, other messages and the fall.
 - That a panic during a trial doesn't end the game or lose the design.
 
 ## The code

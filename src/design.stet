@@ -9,6 +9,7 @@ const usual_depth = 3
 pub data Bay { base: Int, depth: Size = 0, ballast: Size = 0 }
 
 pub fn Bay.is_laid(self) -> Bool { @depth > 0 }
+fn Bay.can_be_thinned(self) -> Bool { @depth > min_depth }
 pub fn Bay.top(self) -> Int { @base + @depth + @ballast }
 
 pub type Change = lay | lift_off | raise | lower | thicken | thin | add_ballast | remove_ballast
@@ -16,11 +17,16 @@ pub type Change = lay | lift_off | raise | lower | thicken | thin | add_ballast 
 // With an odd number of bays, the middle one is in neither half.
 pub type Half = left | right
 
+// Advice is only given if it can be followed, so some refusals have a second form for when it
+// can't.
 pub table Refusal | message: Str {
   already_laid    | "There's a block here already."
   no_block        | "There's no block here yet. Space lays one."
+  cannot_lay      | "There's no block here yet."
   no_stone        | "Not enough stone. Thin another block to get some back."
+  stone_spent     | "Not enough stone. The supply is used up."
   no_ballast      | "No ballast left. Take some off another block."
+  ballast_spent   | "No ballast left. The supply is used up."
   bare            | "There's no ballast on this block."
   too_thin        | "A block can't be cut any thinner."
   too_high        | "The crane can't reach any higher."
@@ -32,7 +38,9 @@ pub table Refusal | message: Str {
   already_best    | "There's nothing to do: this is your best bridge already."
   halves_match    | "There's nothing to do: the halves match already."
   copy_too_low    | "The copy would be in a ship's way. Raise the half that you're copying."
+  copy_stuck_low  | "The copy would be in a ship's way, and the crane can't reach any higher."
   copy_no_stone   | "Not enough stone for the copy. Thin the half that you're copying."
+  thick_middle    | "Not enough stone for the copy. Thin the middle block."
   copy_no_ballast | "Not enough ballast for the copy. Take some off the half that you're copying."
 }
 
@@ -144,12 +152,38 @@ pub fn Design.apply(edit self, at: Size, change: Change) {
   }
 
   before = @bays[at]
-  after = changed(before, change, @new_block_depth())
-  if after.depth - before.depth > @stone_left() { fail Refusal.no_stone }
-  if after.ballast - before.ballast > @ballast_left() { fail Refusal.no_ballast }
-  if after.top() > ceiling { fail Refusal.too_high }
-  if after.base < @gorge.headroom(at) { fail Refusal.too_low }
+  new_depth = @new_block_depth()
+  after = changed(before, change, new_depth) catch :no_block {
+    can_lay = @objection(at, Bay { ..before, depth: new_depth }) is none
+    fail if can_lay { Refusal.no_block } else { Refusal.cannot_lay }
+  }
+
+  if @objection(at, after) is some(refusal) { fail refusal }
   @bays[at] = after
+}
+
+// Why this bay can't become `after`, if it can't.
+fn Design.objection(self, at: Size, after: Bay) -> Refusal? {
+  require at < @bays.size
+
+  before = @bays[at]
+  if after.depth - before.depth > @stone_left() {
+    return if @has_other(at, bay => bay.can_be_thinned()) { :no_stone } else { :stone_spent }
+  }
+
+  if after.ballast - before.ballast > @ballast_left() {
+    return if @has_other(at, bay => bay.ballast > 0) { :no_ballast } else { :ballast_spent }
+  }
+
+  if after.top() > ceiling { return :too_high }
+  if after.base < @gorge.headroom(at) { return :too_low }
+  none
+}
+
+fn Design.has_other(self, at: Size, is_wanted: fn(Bay) -> Bool) -> Bool {
+  require at < @bays.size
+
+  @bays[..at].any(is_wanted) or @bays[at + 1..].any(is_wanted)
 }
 
 // One half and any middle bay as they are, and that half again in reverse in place of the other.
@@ -175,11 +209,22 @@ pub fn Design.mirrored(self, from: Half) -> Design {
   })
 
   prove bays == image
+  var is_stuck_low = false
   for at, bay in bays {
-    if bay.base < @gorge.headroom(at) { fail Refusal.copy_too_low }
+    if bay.base < @gorge.headroom(at) {
+      if bay.top() < ceiling { fail Refusal.copy_too_low }
+      is_stuck_low = true
+    }
   }
 
-  if bays.sum(bay => bay.depth) > @gorge.stone { fail Refusal.copy_no_stone }
+  if is_stuck_low { fail Refusal.copy_stuck_low }
+
+  // Every gorge has the stone for the thinnest ring, so the excess is in the half or the middle.
+  if bays.sum(bay => bay.depth) > @gorge.stone {
+    can_thin_half = bays[..bays.size / 2].any(bay => bay.can_be_thinned())
+    fail if can_thin_half { Refusal.copy_no_stone } else { Refusal.thick_middle }
+  }
+
   if bays.sum(bay => bay.ballast) > @gorge.ballast { fail Refusal.copy_no_ballast }
   Design { gorge: @gorge, bays }
 }
@@ -200,7 +245,7 @@ fn changed(bay: Bay, change: Change, new_depth: Size) -> Bay {
     _ if not bay.is_laid() => fail Refusal.no_block
     :lift_off => Bay { base: bay.base }
     :thicken => Bay { ..bay, depth: bay.depth + 1 }
-    :thin if bay.depth <= min_depth => fail Refusal.too_thin
+    :thin if not bay.can_be_thinned() => fail Refusal.too_thin
     :thin => Bay { ..bay, depth: bay.depth - 1 }
     :add_ballast => Bay { ..bay, ballast: bay.ballast + 1 }
     :remove_ballast if bay.ballast == 0 => fail Refusal.bare

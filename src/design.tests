@@ -29,9 +29,9 @@ test "blocks are cut thin when stone is short" {
 test "the supplies run out, and lifting a block off returns it and its ballast" {
   var design = small_design(3)
   for change in [Change.lay, :thicken, :add_ballast, :add_ballast] { design.apply(0, change) }
-  expect design.apply(0, :thicken) fails Refusal.no_stone
+  expect design.apply(0, :thicken) fails Refusal.stone_spent
   expect design.apply(1, :lay) fails Refusal.no_stone
-  expect design.apply(0, :add_ballast) fails Refusal.no_ballast
+  expect design.apply(0, :add_ballast) fails Refusal.ballast_spent
 
   design.apply(0, :lift_off)
   expect design.stone_left() == 3 and design.ballast_left() == 2
@@ -105,6 +105,30 @@ test "a copy can touch a mast that's off center, but can't go below it, even wit
   expect design.mirrored(from).bays[design.bays.size - 1 - twin] == Bay { base: 26 }
   design.apply(twin, :lower)
   expect design.mirrored(from) fails Refusal.copy_too_low
+}
+
+test "Space isn't suggested where there's no stone or no room for a block" {
+  var scarce = small_design(3), high = small_design(12)
+  scarce.apply(0, :lay)
+  expect scarce.apply(1, :thicken) fails Refusal.cannot_lay
+
+  high.apply(1, :raise)
+  expect high.apply(1, :thicken) fails Refusal.no_block
+  high.apply(1, :raise)
+  expect high.apply(1, :thicken) fails Refusal.cannot_lay
+}
+
+test "raising isn't suggested once the bay whose copy is too low is at the crane's reach" {
+  var design = Design.new(gorges.all[3])
+  design.apply(3, :lay)
+  for _ in 0..10 { design.apply(3, :add_ballast) }
+  for _ in 0..3 { design.apply(3, :raise) }
+  for _ in 0..5 {
+    expect design.mirrored(:left) fails Refusal.copy_too_low
+    design.apply(4, :raise)
+  }
+
+  expect design.mirrored(:left) fails Refusal.copy_stuck_low
 }
 
 // A few bays are changed a great deal, so that the supplies and the crane's reach run out.
