@@ -288,6 +288,14 @@ test "a mirroring says to thin the middle block if the half can't be thinned" {
   expect player.message("u{right}+<", "Stone 13/31").contains("Thin the half that you're copying")
 }
 
+test "a bay that's stopped by the water or by a mast says which" {
+  var player = Player {}
+  var screen = player.press(down.repeat(8))
+  expect shows(screen, ["Bay 1: height 8,", "water"]) and not screen.contains("ship")
+  screen = player.press("{right.repeat(5)}{down.repeat(4)}")
+  expect shows(screen, ["Bay 6: height 23,", "ships"]) and not screen.contains("water")
+}
+
 test "a margin that's a whole percentage isn't rounded down any further" {
   var player = Player {}
   _ = player.press("{lay_all}{left}{up}{left}{up}{left.repeat(9)}{up}\r")
