@@ -216,6 +216,31 @@ test "a refusal gives its advice just when that can be followed" (seed: u32) {
   }
 }
 
+test "in every bay of every gorge, a refusal names what's really in the way" {
+  site = gorges.all[each(0..gorges.all.size)]
+  for at in 0..site.scaffold.size {
+    var design = Design.new(site)
+    while design.allows(at, :lower) { design.apply(at, :lower) }
+    base = design.bays[at].base
+    is_on_mast = site.ships.any(ship => ship.first <= at <= ship.last and ship.mast == base)
+    design.apply(at, :lower) catch refusal {
+      expect refusal.message.contains("ship") == is_on_mast
+      expect refusal.message.contains("water") == (base == 8)
+    }
+
+    for from in Half.all {
+      _ = design.mirrored(from) catch refusal {
+        last = site.scaffold.size - 1
+        expect refusal.message.contains("ship") and site.ships.any(ship => {
+          design.bays[last - ship.last..=last - ship.first].any(bay => bay.base < ship.mast)
+        })
+
+        continue
+      }
+    }
+  }
+}
+
 test "every refusal reads in full at 80 columns, after the margin" {
   expect each(Refusal.all).message.char_count() < 80
 }
