@@ -31,6 +31,7 @@ pub table Refusal | message: Str {
   too_thin        | "A block can't be cut any thinner."
   too_high        | "The crane can't reach any higher."
   too_low         | "Any lower, and it would be in the way of the ships."
+  near_water      | "Any lower, and it would be too near the water."
   no_past         | "There's nothing to undo."
   no_future       | "There's nothing to redo."
   already_clear   | "There's nothing to clear."
@@ -176,6 +177,7 @@ fn Design.objection(self, at: Size, after: Bay) -> Refusal? {
   }
 
   if after.top() > ceiling { return :too_high }
+  if after.base < lowest_base { return :near_water }
   if after.base < @gorge.headroom(at) { return :too_low }
   none
 }
