@@ -58,7 +58,8 @@ None.
   stays.
 - "19% short" is the share by which every joint would have to deepen about its middle for a line to
   fit, with the cart at its worst place on the whole crossing, rounded up. It's shown after a fall
-  by hinges, for as long as the arrows stay.
+  by hinges, for as long as the arrows stay. Pulling the scaffolding from an arch that can't stand
+  counts as a fall, even if `r` comes before it's seen to.
 - While I build, the chosen bay's height (its underside), depth and ballast are shown as numbers.
   Those, the shortfall and the whole of a waiting cart can be seen in any window from 80 by 24 up.
 - The save has each gorge's design and best, and the gorge that I'm in. The game reopens there, with
@@ -71,8 +72,8 @@ None.
   folder that the game won't make: one that `..` follows, or that a link points to.
 - If writing fails, play goes on, and the screen says "Not saved" until a write succeeds. Only then
   does `q` warn, and need a second press. Any other key takes the warning back. Ctrl-C never asks.
-- If my changes were written but the save has since been removed, `q` writes it anew, and warns if it
-  can't. With no change of mine, `q` never warns, and exits with 0.
+- If my changes were written but the save has since been removed, `q` writes it anew, and warns if
+  it can't. With no change of mine, `q` never warns, and exits with 0.
 - A save that can be read but not written still opens.
 - While the save holds something else's work, a change stays "Not saved", even once it's undone.
   It's written when that file is moved away, or holds what the game left there again.

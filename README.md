@@ -47,8 +47,8 @@ beside it, ending in `.lock`, keeps a second game out.
 A save that's damaged, breaks the rules or is in use is refused and left alone. To start again, move
 it away. A path that could never be saved to, such as `saves/`, is refused too.
 
-If a change can't be written, the screen says "Not saved", and `q` says why before it quits. A second
-`q` gives the reason on standard error too, and exits with 1.
+If a change can't be written, the screen says "Not saved", and `q` says why before it quits. A
+second `q` gives the reason on standard error too, and exits with 1.
 
 If something else changes the save while the game is open, as by copying a backup over it, the game
 leaves it alone. Start again to play it, or move it away to keep what's on the screen. A copy that

@@ -17,8 +17,7 @@ pub type Change = lay | lift_off | raise | lower | thicken | thin | add_ballast 
 // With an odd number of bays, the middle one is in neither half.
 pub type Half = left | right
 
-// Advice is only given if it can be followed, so some refusals have a second form for when it
-// can't.
+// Some refusals have a second form, for when their advice couldn't be followed.
 pub table Refusal | message: Str {
   already_laid    | "There's a block here already."
   no_block        | "There's no block here yet. Space lays one."
