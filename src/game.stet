@@ -49,7 +49,7 @@ pub type Game {
     }
   }
 
-  // Rule 13. A game starts with no fall's marks, and nothing leaves them where they don't belong.
+  // Rule 11. A game starts with no fall's marks, and nothing leaves them where they don't belong.
   claim every pub method {
     was_sound = old @trial is not none
       or old @last_verdict is none
