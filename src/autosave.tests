@@ -115,6 +115,40 @@ test "the save is in the user's folder for data, even if nothing was built" with
   })
 }
 
+test "LOCALAPPDATA comes before HOME, and XDG_DATA_HOME before both" with scenarios {
+  (setting, folder) = each(("LANG=C.UTF-8", "/local"), ("XDG_DATA_HOME=/data", "/data"))
+  settings = ["HOME=/home/player", "LOCALAPPDATA=/local", setting]
+  scenarios.run(program.main, autostart: false, settings: settings, () => {
+    quit(start(""))
+    for other in ["/home/player/.local/share", "/local", "/data"] {
+      expect (read_file("{other}/arch-over-the-gorge/save.json") is not none) == (other == folder)
+    }
+  })
+}
+
+test "with no usual place, the game asks for --save" with scenarios {
+  scenarios.run(program.main, autostart: false, () => {
+    result = run_command("")
+    expect result.exit_code == 1
+    expect result.stderr == "arch: HOME: it isn't set, so name a save with --save\n"
+  })
+}
+
+test "--help lists --save, a wrong option is one line and exit 2, and neither makes a file"
+    with scenarios {
+  scenarios.run(program.main, autostart: false, settings: ["HOME=home"], () => {
+    before = all_names()
+    help = run_command("--help")
+    expect help.exit_code == 0 and help.stdout.contains("--save PATH")
+    for arguments in ["--wat", "--save"] {
+      result = run_command(arguments)
+      expect result.exit_code == 2 and result.stdout == "" and result.stderr.lines().size == 1
+    }
+
+    expect all_names() == before
+  })
+}
+
 test "each change is written within a second, even while keys keep coming" with scenarios {
   scenarios.run(program.main, autostart: false, () => {
     app = start()
@@ -468,6 +502,29 @@ test "with no change, q quits at once whatever the trouble" with scenarios {
     app = start()
     cause(each(Trouble.all))
     quit(app)
+  })
+}
+
+test "a missing save that can't be made is reported, but with no change that's no failure"
+    with scenarios {
+  scenarios.run(program.main, autostart: false, () => {
+    app = start()
+    set_disk_fault(:full)
+    quit(app)
+    expect app.terminal_output().contains("couldn't write the save a/b/save: the disk is full")
+  })
+}
+
+test "a write that succeeds takes the warning back, so that q warns of the next failure"
+    with scenarios {
+  scenarios.run(program.main, autostart: false, () => {
+    app = start_failing()
+    press(app, "q", "Press q again")
+    set_disk_fault(:ok)
+    wait(1s)
+    cause(:folder_is_file)
+    press(app, "q", "Press q again")
+    quit_unsaved(app, Trouble.folder_is_file.reason)
   })
 }
 

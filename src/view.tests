@@ -63,6 +63,24 @@ test "the keys lay, shape and ballast the selected block" {
   expect screen.contains("Stone 41/48") and screen.contains("Ballast 11/12")
 }
 
+test "the other keys for a change do the same, and Backspace or Delete lifts a block off" {
+  var player = Player {}
+  expect shows(player.press("  hkkj==_"), ["Bay 2: height 20, depth 4, ballast 0", "Stone 41/48"])
+  lifted = player.press("\x7f")
+  expect shows(lifted, ["Bay 2: height 20, depth 0, ballast 0", "Stone 45/48"])
+  expect player.press("u").contains("Stone 41/48") and player.press("\x1b[3~") == lifted
+  expect player.press("l").contains("Bay 3: height 22")
+}
+
+test "Space moves past a block that's there, with no refusal and no step" {
+  var player = Player {}
+  expect player.message(" {left} ", "Stone 45/48")
+    == "Lay a block in every bay with Space, then pull the scaffolding with Enter."
+  expect player.screen().contains("Bay 2:")
+  expect shows(player.press("u"), ["Stone 48/48", "Bay 1:"])
+  expect player.message("u", "Stone 48/48") == "There's nothing to undo."
+}
+
 test "the selected bay's height, depth and ballast are shown while building" {
   var player = Player {}
   expect player.screen().contains("Bay 1: height 15, depth 0, ballast 0")
@@ -162,6 +180,15 @@ test "at the same percentage the lighter bridge is best, and on a full tie the o
   expect player.pull().contains("81% of the depth to spare. New best!")
   expect player.press("rg").contains("nothing to do")
   expect player.press("u").contains("Ballast 11/12")
+}
+
+test "a trial that's left for another gorge ends there, and wins nothing" {
+  var player = Player {}
+  _ = player.press("{lay_all}\rn")
+  _ = player.wait(61)
+  screen = player.press("p")
+  expect shows(screen, ["1/8 Miller's Gap", "┃", "Bay 1:", "Stone 12/48"])
+  expect not screen.contains("best")
 }
 
 test "g says so if there's no best, and does nothing while the scaffolding is out" {
@@ -286,6 +313,13 @@ test "a mirroring says to thin the middle block if the half can't be thinned" {
     == "Not enough stone for the copy. Thin the middle block."
   expect player.press("-<").contains("Stone 0/31")
   expect player.message("u{right}+<", "Stone 13/31").contains("Thin the half that you're copying")
+}
+
+test "a mirroring doesn't say to raise a half that the crane can't raise" {
+  var player = Player {}
+  keys = "nnn{right.repeat(3)} {left}{"b".repeat(10)}{up.repeat(3)}{right}{up.repeat(5)}>"
+  expect player.message(keys, "Stone 29/31  Ballast 0/10")
+    == "The copy would be in a ship's way, and the crane can't reach any higher."
 }
 
 test "a bay that's stopped by the water or by a mast says which" {
@@ -551,16 +585,30 @@ table key_for(change: Change) -> Str {
   :remove_ballast => "v"
 }
 
+// The keys that build a gorge's bridge on its bare scaffolding.
+fn keys_to_bridge(level: Size) -> Text {
+  var keys = lay_all, cursor = solutions.as_laid(level).bays.size - 1
+  for (at, change) in solutions.changes(level) {
+    keys += left.repeat(max(cursor - at, 0)) + right.repeat(max(at - cursor, 0)) + key_for(change)
+    cursor = at
+  }
+
+  keys
+}
+
+test "winning the last gorge alone isn't the whole game, and leads nowhere" {
+  var player = Player {}
+  _ = player.press("nnnnnnn{keys_to_bridge(7)}")
+  screen = player.pull()
+  expect shows(screen, ["8/8", "The cart is across, with 21% of the depth to spare. New best!"])
+  expect not screen.contains("All gorges bridged!") and not screen.contains("next gorge")
+  for key in ["\r", "n"] { expect player.press(key) == screen }
+}
+
 test "the whole game can be won from the keyboard" {
   var player = Player {}
   for level in 0..8 {
-    var keys = lay_all, cursor = player.state.design().bays.size - 1
-    for (at, change) in solutions.changes(level) {
-      keys += left.repeat(max(cursor - at, 0)) + right.repeat(max(at - cursor, 0)) + key_for(change)
-      cursor = at
-    }
-
-    _ = player.press("{keys}\r")
+    _ = player.press("{keys_to_bridge(level)}\r")
     screen = player.wait(200)
     expect shows(screen, ["{player.state.design().gorge.name} (best ", "%)  "])
     expect screen.contains("to spare. New best!")
@@ -592,6 +640,25 @@ test "a gorge with a cart isn't bridged until the cart is across" {
   expect player.wait(36).contains("Here comes the cart")
   expect player.wait(600).contains("The cart pushed the line out")
     and player.state.bests.all(best => best is none)
+}
+
+test "each moment of a fall under the cart has its words, and the shortfall comes with the escape" {
+  var player = Player {}
+  _ = player.press("nnnn{lay_all}\r")
+  var moments = List<(Text, Bool)>()
+  while player.state.is_moving() {
+    screen = player.wait(1)
+    moments.push((screen.lines()[22].trim(), screen.contains(" 29% short")))
+  }
+
+  moments.dedup()
+  expect moments == [
+    ("Out comes the scaffolding…", false),
+    ("It stands. Here comes the cart…", false),
+    ("The cart is too much for it! Even the best line escapes, at ▲ and ▼.", true),
+    ("It hinges open…", true),
+    ("The cart pushed the line out. Try more weight, more depth or a flatter arch.", true),
+  ]
 }
 
 test "without color, the blocks, the ballast and the selection are told apart by their shapes" {
