@@ -26,24 +26,26 @@ default Locks = LockHolder {}
 
 fn LockHolder.hold(edit self, take lock: io.Lock) { @lock = lock }
 
-// The screen also drops an event's state if it panics, but what it wrote stays written.
-pub shared port Own = OwnContents { has, confirm, attempt }
-default Own = OwnContents {}
+// What this game has read from the save or written to it, so that it can tell when something else
+// has changed the file (rule 9). The screen drops an event's state if it panics, but what it wrote
+// stays written, so this is held here too.
+pub shared port KnownContents = ContentsRecord { has, confirm, attempt }
+default KnownContents = ContentsRecord {}
 
-pub type OwnContents {
+pub type ContentsRecord {
   confirmed: List<u8>? = none,  // what this game last read or wrote
   attempted: List<u8>? = none,  // a later write, which may be in the file even though it failed
 }
 
-fn OwnContents.has(self, contents: List<u8>) -> Bool {
+fn ContentsRecord.has(self, contents: List<u8>) -> Bool {
   contents == @confirmed or contents == @attempted
 }
 
-fn OwnContents.confirm(edit self, take contents: List<u8>) {
+fn ContentsRecord.confirm(edit self, take contents: List<u8>) {
   (@confirmed, @attempted) = (contents, none)
 }
 
-fn OwnContents.attempt(edit self, take contents: List<u8>) { @attempted = contents }
+fn ContentsRecord.attempt(edit self, take contents: List<u8>) { @attempted = contents }
 
 pub type SaveFile {
   place: Place,
@@ -54,46 +56,62 @@ pub data Refused { reason: LogLine }
 
 // Fails with Refused, and never changes the save.
 pub fn open(take place: Place) -> (SaveFile, Game) {
-  if place.path.name() is none or place.path.display().ends_with("/") {
+  var file = SaveFile { place }
+  state = {
+    // The path is judged first, so that no lock is left beside what can't be a save. It's loaded
+    // last, since what's read counts only once it's locked.
+    is_new = file.judge_path()
+    file.lock_at_start(is_new)
+    file.load()
+  } catch io.Error(e) {
+    fail Refused { reason: "{e.reason}" }
+  }
+
+  (file, state)
+}
+
+// Fails if the path can't name a save. Returns true if there's none there yet.
+fn SaveFile.judge_path(self) -> Bool {
+  if @place.path.name() is none or @place.path.display().ends_with("/") {
     fail Refused { reason: "it can only be a folder" }
   }
 
-  var file = SaveFile { place }
+  is_new = @read() is none
+  if is_new and @is_dead_link() { fail Refused { reason: "it's a link that leads nowhere" } }
+  is_new
+}
 
-  // No lock is left beside what can't be a save, such as a folder. What's read counts only once
-  // it's locked.
-  is_new = (file.read() is none) catch e { fail Refused { reason: "{e.reason}" } }
-  if is_new and file.is_dead_link() { fail Refused { reason: "it's a link that leads nowhere" } }
-
-  // A save that can't be written can still be played, and each write tries for the lock again.
-  // That's no use if the path itself leads nowhere, as through a folder that won't be made.
-  file.lock() catch e {
+// A save that can't be locked can still be played, and each write tries for the lock again. That's
+// no use if the path itself leads nowhere, as through a folder that won't be made.
+fn SaveFile.lock_at_start(edit self, is_new: Bool) {
+  @lock() catch e {
     if e.reason is :busy { fail Refused { reason: "another game has it open" } }
-    if is_new and e.reason is :missing | :invalid { fail Refused { reason: "{e.reason}" } }
+    if is_new and e.reason is :missing | :invalid { fail e }
   }
+}
 
-  contents = file.read() catch e { fail Refused { reason: "{e.reason}" } }
-  some(found) = contents else return (file, Game.new())
-  Own.confirm(found)
-  state = Save.decode(found).resume() catch Flaw(flaw) { fail Refused { reason: flaw.message } }
-  (file, state)
+// A new game if there's no save yet.
+fn SaveFile.load(self) -> Game {
+  contents = @read() else return Game.new()
+  KnownContents.confirm(contents)
+  Save.decode(contents).resume() catch Flaw(flaw) { fail Refused { reason: flaw.message } }
 }
 
 // Fails with `changed`, and leaves the save alone, if it holds what this game didn't read or write.
 pub fn SaveFile.write(edit self, progress: Save) {
   found = @read()
   if found is some(there) {
-    if not Own.has(there) { fail io.error(@place.path, :changed) }
-    Own.confirm(there)
+    if not KnownContents.has(there) { fail io.error(@place.path, :changed) }
+    KnownContents.confirm(there)
   }
 
   if not @has_lock() { @lock() }
   contents = progress.encode().into_bytes()
-  Own.attempt(contents)
+  KnownContents.attempt(contents)
 
   // The disk may be slow, so this looks again just before it replaces the file.
   Snapshot { bytes: found }.replace_if_unchanged(@place.path, contents)
-  Own.confirm(contents)
+  KnownContents.confirm(contents)
 }
 
 // Why a write failed. It has to fit on one row with the warning, in 80 columns.
