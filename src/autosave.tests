@@ -15,6 +15,11 @@ import ./solutions
 const usual_save = "/home/player/.local/share/arch-over-the-gorge/save.json"
 const lay_all = " ".repeat(16)
 
+// As it is after a write that failed for this reason.
+pub fn failed(reason: LogLine) -> Autosave {
+  Autosave { file: save_file.unopened(), saving: :failed(reason) }
+}
+
 fn screen(app: HostProcess) -> Text {
   var pane = tui.Pane.new(80, 24, 0)
   _ = pane.push(app.terminal_output().bytes)

@@ -18,8 +18,6 @@ pub type Game {
   pub readonly is_new_best: Bool = false,      // whether the latest trial changed the best
   pub readonly last_verdict: Verdict? = none,  // in this gorge, to guide the next try
   last_margin: Int? = none,                    // of the same trial
-  pub is_help_open: Bool = false,
-  pub saving: Saving = :working,
 }
   // What's on trial is the design in this gorge.
   claim @level < @designs.size
@@ -63,11 +61,6 @@ pub type Game {
 spec fn may_be_marked(design: Design, best: Bridge?) -> Bool {
   design.bays != best?.design.bays and any bay in design.bays { bay.depth > 0 }
 }
-
-pub type Saving =
-  | working
-  | failing(reason: LogLine)  // the last write failed
-  | warned(reason: LogLine)   // it did, and the last key was one that asked to quit
 
 pub type Action =
   | left

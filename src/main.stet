@@ -6,9 +6,8 @@ import io
 import screen_io { ScreenIo }
 import terminal
 import extra/term_ui as ui
-import ./autosave { SavedGame }
+import ./app { App }
 import ./save_file { Place }
-import ./view
 
 // Stack a stone arch across a gorge, and see if it stands. Press ? in the game for the keys.
 data Options {
@@ -20,20 +19,17 @@ Options is cli.Cli { save as "--save PATH" }
 // How long the program has to finish after a signal such as SIGTERM.
 const time_to_stop = 5s
 
-// Takes over the terminal, runs the view until it ends, and then puts the terminal back.
-fn run_on_screen(edit state: SavedGame) -> ui.Ending {
+// Takes over the terminal, runs the app until it ends, and then puts the terminal back.
+fn run_on_screen(edit state: App) -> ui.Ending {
   (ending, received) = terminal.full_screen(time_to_stop, screen => with ScreenIo = screen.io() {
     has_color = ScreenIo.palette() is not :plain | :no_color
     ending = ui.run(
       edit state,
       ui.Options { uses_mouse: false },
-      (edit draft, edit provider) => with ui.View = edit provider {
-        draft.keep_saved()
-        view.show(edit draft.game, has_color)
-      },
+      (edit draft, edit provider) => with ui.View = edit provider { draft.show(has_color) },
     )
 
-    as_cleanup(() => state.finish())
+    as_cleanup(() => state.autosave.finish(state.game))
     ending
   })
 
@@ -54,17 +50,17 @@ fn main() -> u8 {
     return io.report(1, "arch: can't use the save {place.path}: {refused.reason}")
   }
 
-  var state = SavedGame.new(game, file)
+  var state = App.new(game, file)
   ending = run_on_screen(edit state) catch e {
     return io.report(1, "arch: can't use the terminal: {e}")
   }
 
-  if state.game.saving is :failing(reason) | :warned(reason) {
+  if state.autosave.saving.failure() is some(reason) {
     Log.line("arch: couldn't write the save {place.path}: {reason}")
   }
 
   match ending {
-    :quit => if state.has_unsaved_work() { 1 } else { 0 }
+    :quit => if state.autosave.has_unsaved_work(state.game) { 1 } else { 0 }
     :interrupted => 130  // as a shell reports Ctrl-C
   }
 }

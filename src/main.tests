@@ -50,7 +50,7 @@ test "after a panic in a trial, the game goes on and r restores the design" {
   run_as_written()
   sim.allow_panics(4)  // one for each tick before the r
   (file, _) = save_file.open(save_file.usual_place())
-  var state = SavedGame.new(game.broken(), file)
+  var state = App.new(game.broken(), file)
   Stdin.after(1100ms, "r")
   Stdin.after(2s, " ")
   Stdin.after(3s, "q")
@@ -61,11 +61,11 @@ test "after a panic in a trial, the game goes on and r restores the design" {
 test "a write that shares its event with a panic isn't taken for something else's" {
   run_as_written()
   (file, _) = save_file.open(save_file.usual_place())
-  var state = SavedGame.new(game.broken(), file)
+  var state = App.new(game.broken(), file)
   var dropped = copy state  // as the screen drops it after a panic
-  dropped.finish()
+  dropped.autosave.finish(dropped.game)
   state.game.act(:restore)
   state.game.act(:change(:lay))
-  state.finish()
-  expect state.game.saving is :working
+  state.autosave.finish(state.game)
+  expect state.autosave.saving is :written(_)
 }

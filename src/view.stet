@@ -1,17 +1,15 @@
-// What the screen shows, and what each key does.
+// What the screen shows.
 import extra/term_ui as ui
 import extra/tui { Run, Style }
 import ./arch { Pivot }
+import ./autosave { Saving }
 import ./design { Bay }
-import ./game { Action, Game }
+import ./game { Game }
 import ./gorge { Gorge }
 import ./help { key_style }
-import ./landscape { ripple_period }
 import ./scene
 import ./stage
 import ./trial { Trial }
-
-const tick = 33ms
 
 const usual = Style {}
 const heading = Style { bold: true }
@@ -19,50 +17,9 @@ const warning = Style { color: :yellow, bold: true }
 const good_news = Style { color: :green, bold: true }
 const bad_news = Style { color: :red, bold: true }
 
-table action_for(key: tui.Key) -> Action? {
-  :left or :char('a' | 'h')           => :left
-  :right or :char('d' | 'l')          => :right
-  :up or :char('w' | 'k')             => :change(:raise)
-  :down or :char('s' | 'j')           => :change(:lower)
-  :char(' ')                          => :change(:lay)
-  :char('x') or :backspace or :delete => :change(:lift_off)
-  :char('+' | '=')                    => :change(:thicken)
-  :char('-' | '_')                    => :change(:thin)
-  :char('b')                          => :change(:add_ballast)
-  :char('v')                          => :change(:remove_ballast)
-  :char('u')                          => :travel(:undo)
-  :char('y')                          => :travel(:redo)
-  :char('c')                          => :clear
-  :char('g')                          => :recall_best
-  :char('>')                          => :mirror(:left)
-  :char('<')                          => :mirror(:right)
-  :enter                              => :go_on
-  :char('r')                          => :restore
-  :char('p')                          => :previous_gorge
-  :char('n')                          => :next_gorge
-  else                                => none
-}
-
-// This runs again after every key or timer, so change the state only inside a handler.
-pub fn show(edit state: Game, has_color: Bool = true) {
-  if ui.every("tick", if state.is_moving() { tick } else { ripple_period }) { state.tick() }
-  if ui.is_pressed(:char('?')) { state.is_help_open = true }
-  ui.intercept_keys(event => {
-    if is_quit_key(event) {
-      ask_to_quit(edit state)
-      return true
-    }
-
-    if state.saving is :warned(reason) { state.saving = :failing(reason) }
-    if state.is_help_open { return false }
-    :key(key, :plain) = event else return false
-    action = action_for(key) else return false
-    state.act(action)
-    true
-  })
-
+pub fn show(state: Game, saving: Saving, has_color: Bool) {
   title_bar(state)
-  readout(state)
+  readout(state, saving)
   time = ui.elapsed()
   ui.canvas((edit frame) => {
     if frame.columns >= stage.min_columns(state.design().bays.size)
@@ -73,24 +30,9 @@ pub fn show(edit state: Game, has_color: Bool = true) {
     }
   })
 
-  (message, style) = status(state)
+  (message, style) = status(state, saving)
   ui.label(" {message}", style)
   key_bar(state)
-
-  // The help covers the row that says "Not saved".
-  help_title = if state.saving is :working { "Arch Over the Gorge" } else { "Not saved" }
-  if state.is_help_open and help.show(help_title) { state.is_help_open = false }
-}
-
-pub fn is_quit_key(event: tui.Event) -> Bool { event is :key(:char('q'), :plain) }
-
-// The help is closed, since it could hide the warning.
-fn ask_to_quit(edit state: Game) {
-  if state.saving is :failing(reason) {
-    (state.saving, state.is_help_open) = (:warned(reason), false)
-  } else {
-    ui.quit()
-  }
 }
 
 fn title_bar(state: Game) {
@@ -106,7 +48,7 @@ fn title_bar(state: Game) {
 }
 
 // The row under the title has what there's no room for beside a message.
-fn readout(state: Game) {
+fn readout(state: Game, saving: Saving) {
   ui.row(() => {
     if state.trial is none {
       Bay { base, depth, ballast } = state.design().bays[state.cursor]
@@ -120,12 +62,12 @@ fn readout(state: Game) {
     }
 
     if state.shortfall() is some(percent) { ui.label(" {percent}% short ", bad_news) }
-    if state.saving is not :working { ui.label(" Not saved ", bad_news) }
+    if saving.failure() is not none { ui.label(" Not saved ", bad_news) }
   })
 }
 
-fn status(state: Game) -> (Text, Style) {
-  if state.saving is :warned(reason) {
+fn status(state: Game, saving: Saving) -> (Text, Style) {
+  if saving is :warned(reason) {
     return ("Press q again to quit without saving. {as_sentence(reason)}", warning)
   }
 

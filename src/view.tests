@@ -1,8 +1,10 @@
 // A Session runs the view with no terminal.
 import random
-import system { FsError }
+import system { FakeDisk, FsError }
+import ./app { App, tick }
 import ./arch { Cart }
 import ./design { Change, Design }
+import ./game { Action }
 import ./model
 import ./save_file
 import ./solutions
@@ -13,15 +15,13 @@ const right = "\x1b[C"
 const left = "\x1b[D"
 
 type Player {
-  state: Game = Game.new(),
+  app: App = App.new(Game.new(), save_file.unopened()),
   session: ui.Session = ui.Session.new((80, 24)),
   has_color: Bool = true,
 }
 
 fn Player.screen(edit self) -> Text {
-  @session
-    .render((edit provider) => with ui.View = edit provider { show(edit @state, @has_color) })
-    .text()
+  @session.render((edit provider) => with ui.View = edit provider { @app.show(@has_color) }).text()
 }
 
 // Returns the text on the screen after these keys.
@@ -32,7 +32,7 @@ fn Player.press(edit self, keys: Str) -> Text {
 
 // Returns the text on the screen after this many ticks.
 fn Player.wait(edit self, ticks: Int) -> Text {
-  for _ in 0..ticks { @state.tick() }
+  for _ in 0..ticks { @app.game.tick() }
   @screen()
 }
 
@@ -58,7 +58,7 @@ test "a window of any size shows the gorge, or asks for more room" {
 test "the keys lay, shape and ballast the selected block" {
   var player = Player {}
   screen = player.press("  {left}{up}{up}{down}++-bbv{right} {left}x")
-  expect player.state.design().bays[..3]
+  expect player.app.game.design().bays[..3]
     == [Bay { base: 15, depth: 3 }, Bay { base: 20, depth: 4, ballast: 1 }, Bay { base: 22 }]
   expect screen.contains("Stone 41/48") and screen.contains("Ballast 11/12")
 }
@@ -108,27 +108,28 @@ test "each gorge keeps its own design" {
 
 test "u and y undo and redo in each gorge, and select the bay that changed" {
   var player = Player {}
-  expect player.press("   ").contains("Stone 39/48") and player.state.cursor == 3
+  expect player.press("   ").contains("Stone 39/48") and player.app.game.cursor == 3
   expect player.press("-").contains("There's no block here yet")
-  expect player.press("u").contains("Stone 42/48") and player.state.cursor == 2
+  expect player.press("u").contains("Stone 42/48") and player.app.game.cursor == 2
   expect player.press("nu").contains("nothing to undo")
-  expect player.press("py").contains("Stone 39/48") and player.state.cursor == 2
+  expect player.press("py").contains("Stone 39/48") and player.app.game.cursor == 2
 
   screen = player.press("uwy")
   expect screen.contains("nothing to redo") and screen.contains("Stone 42/48")
-  expect player.press("\rucr").contains("Stone 42/48") and player.state.design().bays[2].base == 23
+  expect player.press("\rucr").contains("Stone 42/48")
+    and player.app.game.design().bays[2].base == 23
 }
 
 test "c clears the gorge as one change, and leaves the selection alone" {
   var player = Player {}
   expect player.press("c").contains("nothing to clear")
   _ = player.press("{up}  {left}b")
-  built = copy player.state.designs
+  built = copy player.app.game.designs
   _ = player.press("c")
-  expect player.state.designs == Game.new().designs and player.state.cursor == 1
+  expect player.app.game.designs == Game.new().designs and player.app.game.cursor == 1
   _ = player.press("c{right}u")
-  expect player.state.designs == built and player.state.cursor == 2
-  expect player.press("{right}y").contains("Stone 48/48") and player.state.cursor == 3
+  expect player.app.game.designs == built and player.app.game.cursor == 2
+  expect player.press("{right}y").contains("Stone 48/48") and player.app.game.cursor == 3
 }
 
 test "Enter pulls the scaffolding, and leads on from an arch that stands" {
@@ -162,9 +163,9 @@ test "a higher percentage is a new best, a lower one isn't, and g brings the bes
   expect shows(screen, ["81% of the depth", "(best 83%)"]) and not screen.contains("New best")
 
   expect shows(player.press("r{right}c"), ["Stone 48/48", "(best 83%)"])
-  expect player.press("g").contains("Stone 13/48") and player.state.design().bays[2].depth == 2
+  expect player.press("g").contains("Stone 13/48") and player.app.game.design().bays[2].depth == 2
   expect player.press("u").contains("Stone 48/48")
-  expect player.press("u").contains("Stone 12/48") and player.state.cursor == 3
+  expect player.press("u").contains("Stone 12/48") and player.app.game.cursor == 3
 }
 
 test "at the same percentage the lighter bridge is best, and on a full tie the old one stays" {
@@ -197,9 +198,9 @@ test "g says so if there's no best, and does nothing while the scaffolding is ou
   _ = player.press(lay_all)
   _ = player.pull()
   _ = player.press("rxwu\r")
-  before = copy player.state
+  before = copy player.app.game
   expect not player.press(each("u", "y", "c", "g")).contains("nothing to")
-  expect player.state.designs == before.designs and player.state.histories == before.histories
+  expect player.app.game.designs == before.designs and player.app.game.histories == before.histories
 }
 
 test "> copies the left half onto the right, and leaves the selection alone" {
@@ -212,10 +213,10 @@ test "> copies the left half onto the right, and leaves the selection alone" {
 test "< copies even an empty half, as one change that's undone and redone in place" {
   var player = Player {}
   _ = player.press(" ".repeat(6))
-  built = copy player.state.designs
+  built = copy player.app.game.designs
   expect shows(player.press("<"), ["Stone 48/48", "Bay 7:"])
-  expect player.state.design().bays.all(bay => not bay.is_laid())
-  expect shows(player.press("u"), ["Stone 30/48", "Bay 7:"]) and player.state.designs == built
+  expect player.app.game.design().bays.all(bay => not bay.is_laid())
+  expect shows(player.press("u"), ["Stone 30/48", "Bay 7:"]) and player.app.game.designs == built
   expect shows(player.press("y"), ["Stone 48/48", "Bay 7:"])
   expect shows(player.press("{right}u"), ["Stone 30/48", "Bay 8:"])
 }
@@ -224,7 +225,7 @@ test "mirroring leaves the middle bay as it is" {
   var player = Player {}
   expect player.press("n{lay_all}{left.repeat(7)}bbb{right}bbb").contains("Ballast 10/16")
   expect player.press(">").contains("Ballast 7/16")
-  expect player.state.design().bays[5..8].all(bay => bay.ballast == 3)
+  expect player.app.game.design().bays[5..8].all(bay => bay.ballast == 3)
   expect player.pull().contains("16% of the depth to spare")
 }
 
@@ -232,7 +233,8 @@ test "mirroring halves that match isn't a step, and keeps what could be redone" 
   var player = Player {}
   _ = player.press(" ".repeat(12))
   for key in [">", "<"] { expect player.press(key).contains("nothing to do") }
-  expect player.press("u").contains("Stone 15/48") and not player.state.design().bays[11].is_laid()
+  expect player.press("u").contains("Stone 15/48")
+    and not player.app.game.design().bays[11].is_laid()
   expect player.press("\r>r").contains("Stone 15/48")
   expect player.press("yxu>y").contains("Stone 15/48")
 }
@@ -241,22 +243,22 @@ test "< and > do nothing while the scaffolding is out" {
   var player = Player {}
   _ = player.press("{each(" ", lay_all)}\r")
   screen = player.wait(each(0, 600))
-  before = copy player.state
-  expect player.press(each("<", ">")) == screen and player.state.refusal is none
-  expect player.state.designs == before.designs and player.state.histories == before.histories
+  before = copy player.app.game
+  expect player.press(each("<", ">")) == screen and player.app.game.refusal is none
+  expect player.app.game.designs == before.designs and player.app.game.histories == before.histories
 }
 
 test "bare scaffolding is mirrored too" {
   var player = Player {}
   expect player.press("w>").contains("Stone 48/48")
-  expect player.state.design().bays[11] == Bay { base: 16 }
+  expect player.app.game.design().bays[11] == Bay { base: 16 }
 }
 
 test "between uneven banks, mirroring can open a gap" {
   var player = Player {}
   screen = player.press("nn{lay_all}>")
   expect screen.contains("Bay 14: height 21")
-  expect arch.open_joints(player.state.design()).map(gap => gap.x) == [14.0 * 4.0]
+  expect arch.open_joints(player.app.game.design()).map(gap => gap.x) == [14.0 * 4.0]
   picture = screen.lines()[..22]
   expect picture.sum(line => line.count("X")) == 1
   expect picture.any(line => line.char_list().find('X') is some(column) and column > 60)
@@ -281,9 +283,9 @@ test "a copy that doesn't fit is refused in full, with the reason, and isn't a s
     ("nnn", ">", "The copy would be in a ship's way. Raise the half that you're copying."),
   )
   _ = player.press(keys)
-  before = copy player.state
+  before = copy player.app.game
   expect player.press(mirror).contains(reason)
-  expect player.state.designs == before.designs and player.state.histories == before.histories
+  expect player.app.game.designs == before.designs and player.app.game.histories == before.histories
 }
 
 // Returns the message after these keys, and checks the supply in the title.
@@ -345,7 +347,7 @@ test "an arch that can't stand shows its best line, and four places where that e
   (picture, message) = (screen.lines()[..22].join("\n"), screen.lines()[22])
   expect has_line(picture) and picture.count("▲") == 2 and picture.count("▼") == 2
   expect message.contains("▲") and message.contains("▼")
-  expect player.state.bests.all(best => best is none) and player.press("\r").contains("2/8")
+  expect player.app.game.bests.all(best => best is none) and player.press("\r").contains("2/8")
 }
 
 test "the hint doesn't ask for weight at the ▼ by the cliff, where it pushes the line further out" {
@@ -417,10 +419,10 @@ fn check_hint(hint: Str, design: Design, verdict: arch.Verdict) {
 
 // Pulls the scaffolding, and checks the hint if the arch falls by itself.
 fn Player.check_fall(edit self) {
-  @state.act(:go_on)
-  while @state.is_moving() { @state.tick() }
-  ended = @state.trial else panic("the scaffolding is up")
-  (hint, _) = status(@state)
+  @app.game.act(:go_on)
+  while @app.game.is_moving() { @app.game.tick() }
+  ended = @app.game.trial else panic("the scaffolding is up")
+  (hint, _) = status(@app.game, @app.autosave.saving)
   expect @screen().contains(hint)
   if not ended.is_cart_on_arch() { check_hint(hint, ended.design, ended.verdict) }
 }
@@ -428,13 +430,13 @@ fn Player.check_fall(edit self) {
 test "whatever the hint says to do helps at the arrows that it names" (seed: u32) {
   set_time_limit(120s)
   var rng = random.new(seed), player = Player {}
-  for _ in 0..rng.below(8) { player.state.act(:next_gorge) }
-  for _ in 0..16 { player.state.act(:change(:lay)) }
+  for _ in 0..rng.below(8) { player.app.game.act(:next_gorge) }
+  for _ in 0..16 { player.app.game.act(:change(:lay)) }
   for _ in 0..rng.below(6) {
     change = [Change.raise, :lower, :thicken, :add_ballast][rng.below(4)]
-    for _ in 0..=rng.below(2) { player.state.act(:change(change)) }
+    for _ in 0..=rng.below(2) { player.app.game.act(:change(change)) }
     way = [Action.left, :right][rng.below(2)]
-    for _ in 0..[1, 2, 5, 16][rng.below(4)] { player.state.act(way) }
+    for _ in 0..[1, 2, 5, 16][rng.below(4)] { player.app.game.act(way) }
   }
 
   player.check_fall()
@@ -451,7 +453,7 @@ test "the hint helps a sagging arch, which has only three arrows" {
 
   _ = player.press(keys)
   player.check_fall()
-  expect player.state.trial?.verdict.outcome is some(:hinges(pivots)) and pivots.size == 3
+  expect player.app.game.trial?.verdict.outcome is some(:hinges(pivots)) and pivots.size == 3
 }
 
 test "half an arch falls" {
@@ -464,11 +466,11 @@ test "half an arch falls" {
 test "r restores the design at any moment, whatever was pressed during the fall" {
   var player = Player {}
   _ = player.press("n{lay_all}bb{left}{up}+")
-  before = copy player.state
+  before = copy player.app.game
   _ = player.press("\r")
   _ = player.wait(each(0, 40, 80, 110, 600))
   screen = player.press("x {left}{up}b-\rr")
-  expect player.state.designs == before.designs and player.state.cursor == before.cursor
+  expect player.app.game.designs == before.designs and player.app.game.cursor == before.cursor
   expect screen.contains("┃") and screen.contains("Space lay")
 }
 
@@ -528,7 +530,7 @@ test "the shortfall is that of the cart's worst place, and not of where it fell"
   _ = player.press("nnnn{lay_all}\r")
   expect not player.wait(36).contains("% short")
   expect shows(player.wait(600), ["The cart pushed the line out", " 29% short"])
-  expect player.state.bests[4] is none
+  expect player.app.game.bests[4] is none
   _ = player.press("nnn{lay_all}")
   expect player.pull().contains(" 69% short")
 }
@@ -541,9 +543,11 @@ test "there's no shortfall after a gap, or if the scaffolding is back before the
   expect not screen.contains("% short") and not screen.contains("▲")
 }
 
-test "the bay's numbers, the shortfall and Not saved fit together, and the last fits any window" {
+test "the bay's numbers, the shortfall and Not saved fit together, and the last fits any window"
+    with Fs, Disk, FileInfo, FileControl = FakeDisk.new() {
   var player = Player {}
-  player.state.saving = :failing("the disk is full")
+  Fs.free_bytes = 0
+  player.app.autosave = autosave.failed("the disk is full")
   _ = player.press("nnnnnnn{lay_all}")
   _ = player.pull()
   screen = player.press("r{"b".repeat(10)}")
@@ -556,8 +560,9 @@ test "the bay's numbers, the shortfall and Not saved fit together, and the last 
 test "the warning and any reason for it read in full at 80 columns" {
   var player = Player {}
   reason = save_file.explain(each(FsError.all))
-  player.state.saving = :failing(reason)
-  expect player.press("q").lines()[22].lower_ascii()
+  player.app.autosave = autosave.failed(reason)
+  expect player.app.autosave.warn()
+  expect player.screen().lines()[22].lower_ascii()
     == " press q again to quit without saving. {reason}.".lower_ascii()
 }
 
@@ -610,7 +615,7 @@ test "the whole game can be won from the keyboard" {
   for level in 0..8 {
     _ = player.press("{keys_to_bridge(level)}\r")
     screen = player.wait(200)
-    expect shows(screen, ["{player.state.design().gorge.name} (best ", "%)  "])
+    expect shows(screen, ["{player.app.game.design().gorge.name} (best ", "%)  "])
     expect screen.contains("to spare. New best!")
       and screen.contains("All gorges bridged") == (level == 7)
     _ = player.press("\r")
@@ -639,14 +644,14 @@ test "a gorge with a cart isn't bridged until the cart is across" {
   expect player.press("nnnn{lay_all}\r").contains("Cart 24")
   expect player.wait(36).contains("Here comes the cart")
   expect player.wait(600).contains("The cart pushed the line out")
-    and player.state.bests.all(best => best is none)
+    and player.app.game.bests.all(best => best is none)
 }
 
 test "each moment of a fall under the cart has its words, and the shortfall comes with the escape" {
   var player = Player {}
   _ = player.press("nnnn{lay_all}\r")
   var moments = List<(Text, Bool)>()
-  while player.state.is_moving() {
+  while player.app.game.is_moving() {
     screen = player.wait(1)
     moments.push((screen.lines()[22].trim(), screen.contains(" 29% short")))
   }
@@ -680,7 +685,8 @@ test "without color, a short window shows the blocks on the crown" {
   expect not player.press("nnn{lay_all}").lines()[6].contains("====")
 }
 
-test "the timer runs the trial, and slows down when nothing is moving" {
+test "the timer runs the trial, and slows down when nothing is moving"
+    with Fs, Disk, FileInfo, FileControl = FakeDisk.new() {
   var player = Player {}
   _ = player.press("{lay_all}\r")
   for _ in 0..40 {
@@ -688,7 +694,7 @@ test "the timer runs the trial, and slows down when nothing is moving" {
     _ = player.screen()
   }
 
-  expect player.state.is_standing()
+  expect player.app.game.is_standing()
   expect player.session.next_timeout() is some(wait) and wait > tick
 }
 
@@ -698,7 +704,7 @@ test "? lists the keys, and nothing is built behind it" {
   page = player.press("?{up}")
   expect page.contains("restore the design") and page.contains("Esc goes back")
   expect not player.press(each("\x1b", "\r", "?", " ")).contains("Esc goes back")
-  expect player.state.designs == Game.new().designs and player.state.trial is none
+  expect player.app.game.designs == Game.new().designs and player.app.game.trial is none
 }
 
 test "the whole help shows at 80 by 24, and the bar of keys doesn't list mirroring" {
@@ -747,10 +753,10 @@ test "any play can be drawn, and only building changes a design" (seed: u32) {
     }
 
     _ = player.press(keys)
-    built = copy player.state.designs
+    built = copy player.app.game.designs
     _ = player.press("\r")
     for _ in 0..3 { _ = player.wait(rng.below(80)) }
     _ = player.press("{keys}r")
-    expect player.state.designs == built
+    expect player.app.game.designs == built
   }
 }
