@@ -2,7 +2,7 @@
 import random
 import system { FakeDisk, FsError }
 import ./app { App, tick }
-import ./arch { Cart }
+import ./arch { Cart, Pivot }
 import ./design { Change, Design }
 import ./game { Action }
 import ./model
@@ -422,7 +422,7 @@ fn Player.check_fall(edit self) {
   @app.game.act(:go_on)
   while @app.game.is_moving() { @app.game.tick() }
   ended = @app.game.trial else panic("the scaffolding is up")
-  (hint, _) = status(@app.game, @app.autosave.saving)
+  (hint, _) = messages.current(@app.game, @app.autosave.saving)
   expect @screen().contains(hint)
   if not ended.is_cart_on_arch() { check_hint(hint, ended.design, ended.verdict) }
 }
