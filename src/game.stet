@@ -1,23 +1,21 @@
 // The whole game, and what the player can do to it. It knows nothing about the screen or the keys.
-import ./arch { Verdict }
 import ./bridge { Bridge, is_better }
 import ./design { Bay, Change, Design, Half, Refusal, is_buildable, mirror_image }
 import ./gorges
 import ./history { History, Way, leads }
 import ./statics { has_margin }
-import ./trial { Trial }
+import ./trial { Fall, Trial }
 
 pub type Game {
   pub readonly designs: List<Design>,     // one for each gorge
   pub readonly histories: List<History>,  // likewise
   pub readonly bests: List<Bridge?>,      // likewise
   pub readonly level: Size = 0,
-  pub readonly cursor: Size = 0,               // the selected bay
-  pub readonly refusal: Refusal? = none,       // why the last action did nothing
-  pub readonly trial: Trial? = none,           // none while the scaffolding is up
-  pub readonly is_new_best: Bool = false,      // whether the latest trial changed the best
-  pub readonly last_verdict: Verdict? = none,  // in this gorge, to guide the next try
-  last_margin: Int? = none,                    // of the same trial
+  pub readonly cursor: Size = 0,           // the selected bay
+  pub readonly refusal: Refusal? = none,   // why the last action did nothing
+  pub readonly trial: Trial? = none,       // none while the scaffolding is up
+  pub readonly is_new_best: Bool = false,  // whether the latest trial changed the best
+  pub readonly last_fall: Fall? = none,    // in this gorge, to guide the next try
 }
   // What's on trial is the design in this gorge.
   claim @level < @designs.size
@@ -50,9 +48,9 @@ pub type Game {
   // Rule 11. A game starts with no fall's marks, and nothing leaves them where they don't belong.
   claim every pub method {
     was_sound = old @trial is not none
-      or old @last_verdict is none
+      or old @last_fall is none
       or may_be_marked(old @designs[@level], old @bests[@level])
-    if was_sound and @trial is none and @last_verdict is not none {
+    if was_sound and @trial is none and @last_fall is not none {
       may_be_marked(@designs[@level], @bests[@level])
     }
   }
@@ -91,7 +89,7 @@ pub fn Game.resume(take designs: List<Design>, take bests: List<Bridge?>, level:
     if best is some(kept) { identical(kept.design.gorge, gorges.all[at]) }
   }
 
-  claim result.last_verdict is none
+  claim result.last_fall is none
 
   Game { histories: List.filled(designs.size, History.new()), designs, bests, level }
 }
@@ -188,8 +186,7 @@ pub fn Game.act(edit self, action: Action) {
   // Rebuilding never brings a fall's marks back, and keeps them for as long as it may.
   claim if (action is :left | :right or is_building) and old @trial is none {
     is_kept = may_be_marked(@design(), @bests[@level])
-    identical(@last_verdict, if is_kept { old @last_verdict } else { none })
-      and @last_margin == old @last_margin
+    identical(@last_fall, if is_kept { old @last_fall } else { none })
   }
 
   @refusal = none
@@ -207,16 +204,17 @@ pub fn Game.act(edit self, action: Action) {
     :next_gorge => @visit_next()
     :go_on if @trial is none => (@trial, @is_new_best) = (Trial.new(@design()), false)
     :go_on => if @is_standing() { @visit_next() }
-    :restore => if @trial.take() is some(ended) {
-      (@last_verdict, @last_margin) = (ended.verdict, ended.least_margin)
-    }
+    :restore => if @trial.take() is some(ended) { @last_fall = ended.fall() }
   }
 
-  if @is_at_best() or not @design().bays.any(bay => bay.is_laid()) { @last_verdict = none }
+  @drop_stale_fall()
 }
 
-fn Game.is_at_best(self) -> Bool {
-  @bests[@level] is some(best) and best.design.bays == @design().bays
+// A fall's figure and arrows guide the rebuilding, but would mislead on the best bridge (rule 11)
+// or an empty gorge. Many actions can lead to one of those, so this follows them all.
+fn Game.drop_stale_fall(edit self) {
+  is_at_best = @bests[@level] is some(best) and best.design.bays == @design().bays
+  if is_at_best or not @design().bays.any(bay => bay.is_laid()) { @last_fall = none }
 }
 
 // Whether a tick would change anything that can be seen.
@@ -226,21 +224,16 @@ pub fn Game.is_moving(self) -> Bool {
 
 pub fn Game.is_standing(self) -> Bool { @trial is some(current) and current.phase is :standing }
 
-// The percentage by which every joint would have had to be deeper, from the moment that an arch is
-// seen to hinge until its arrows go.
+// A fall's shortfall, from the moment that the arch is seen to hinge until its arrows go.
 pub fn Game.shortfall(self) -> Int? {
   claim if @trial is some(current) and result is some(percent) {
     has_margin(current.design, -percent)
   }
 
-  claim if @trial is none and @last_verdict is none { result is none }
+  claim if @trial is none and @last_fall is none { result is none }
 
-  if @trial is some(current) {
-    if current.phase is :striking or current.verdict.outcome is not :hinges(_) { return none }
-    return -(try current.least_margin)
-  }
-
-  if @last_verdict?.outcome is some(:hinges(_)) { -(try @last_margin) } else { none }
+  current = @trial else return @last_fall?.shortfall
+  if current.phase is :striking { none } else { current.shortfall() }
 }
 
 fn Game.move_right(edit self) {
@@ -312,7 +305,7 @@ fn Game.visit_next(edit self) {
 fn Game.visit(edit self, level: Size) {
   require level < @designs.size
 
-  (@level, @cursor, @trial, @last_verdict) = (level, 0, none, none)
+  (@level, @cursor, @trial, @last_fall) = (level, 0, none, none)
 }
 
 pub fn Game.tick(edit self) {

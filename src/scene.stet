@@ -51,10 +51,7 @@ fn paint_building(edit stage: Stage, state: Game) {
 }
 
 fn mark_building(edit stage: Stage, state: Game) {
-  if state.last_verdict is some(verdict) and verdict.outcome is :hinges(_) {
-    overlay.mark_escapes(edit stage, verdict)
-  }
-
+  if state.last_fall is some(fall) { overlay.mark_escapes(edit stage, fall.verdict) }
   overlay.mark_gaps(edit stage, arch.open_joints(state.design()))
 }
 

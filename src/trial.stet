@@ -105,4 +105,15 @@ pub fn Trial.bridge(self) -> Bridge? {
   if @phase is :standing { Bridge.new(@design, try @least_margin) } else { none }
 }
 
+// What a fall by hinges leaves on the screen: the verdict that places its arrows, and its figure.
+pub data Fall { verdict: Verdict, shortfall: Int }
+
+// None unless the arch hinges with the cart where it is now.
+pub fn Trial.fall(self) -> Fall? { Fall { shortfall: try @shortfall(), verdict: @verdict } }
+
+// The percentage by which every joint would have had to be deeper, if the arch hinges.
+pub fn Trial.shortfall(self) -> Int? {
+  if @verdict.outcome is :hinges(_) { -(try @least_margin) } else { none }
+}
+
 pub fn Trial.is_cart_on_arch(self) -> Bool { @cart is some(cart) and cart.is_on_arch(@design) }
