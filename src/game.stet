@@ -60,14 +60,13 @@ spec fn may_be_marked(design: Design, best: Bridge?) -> Bool {
   design.bays != best?.design.bays and any bay in design.bays { bay.depth > 0 }
 }
 
+// What can be done to a design.
+pub type Build = change(Change) | travel(Way) | clear | recall_best | mirror(from: Half)
+
 pub type Action =
   | left
   | right
-  | change(Change)
-  | travel(Way)
-  | clear
-  | recall_best
-  | mirror(from: Half)
+  | build(Build)
   | go_on  // pulls the scaffolding, or leaves a gorge that's been bridged
   | restore
   | previous_gorge
@@ -98,8 +97,7 @@ pub fn Game.design(self) -> read Design { @designs[@level] }
 
 pub fn Game.act(edit self, action: Action) {
   // Only building changes a design, and nothing can be built while the scaffolding is out.
-  spec is_building = action is :change(_) | :travel(_) | :clear | :recall_best | :mirror(_)
-  claim if not is_building or old @trial is not none {
+  claim if action is not :build(_) or old @trial is not none {
     identical(@designs, old @designs) and identical(@histories, old @histories)
   }
 
@@ -114,14 +112,16 @@ pub fn Game.act(edit self, action: Action) {
   // Within its gorge, a change to a bay changes only the selected one.
   spec was = old @designs[@level]
   claim every at, kept in was.bays {
-    if action is :change(_) and at != old @cursor { @designs[old @level].bays.get(at) == kept }
+    if action is :build(:change(_)) and at != old @cursor {
+      @designs[old @level].bays.get(at) == kept
+    }
   }
 
   // A key that changes the design is one step, and drops what could be redone. No other key is.
   spec earlier = old @histories[@level]
-  claim if action is :change(_) | :clear | :recall_best | :mirror(_) {
+  claim if action is :build(build) and build is not :travel(_) {
     later = @histories[old @level]
-    bay: Size? = if action is :change(_) { old @cursor } else { none }
+    bay: Size? = if action is :build(:change(_)) { old @cursor } else { none }
     if @design().bays == was.bays {
       identical(later, earlier)
     } else {
@@ -131,7 +131,7 @@ pub fn Game.act(edit self, action: Action) {
 
   // Undo gives back the last step's design and selects its bay, and keeps this one to be redone.
   // Redo does the same the other way.
-  claim if action is :travel(way) and old @trial is none {
+  claim if action is :build(:travel(way)) and old @trial is none {
     later = @histories[old @level]
     if earlier.toward(way) is some(step) {
       identical(@design(), step.design)
@@ -143,19 +143,19 @@ pub fn Game.act(edit self, action: Action) {
     }
   }
 
-  claim if action is :clear and old @trial is none {
+  claim if action is :build(:clear) and old @trial is none {
     @design().bays == was.gorge.scaffold.map(base => Bay { base }) and @cursor == old @cursor
   }
 
   claim identical(@bests, old @bests)
-  claim if action is :recall_best and old @trial is none {
+  claim if action is :build(:recall_best) and old @trial is none {
     @cursor == old @cursor
       and @design().bays == if @bests[@level] is some(best) { best.design.bays } else { was.bays }
   }
 
   // Mirroring makes the whole copy if that's within the rules of building, and otherwise none of
   // it. The player is told whenever it changes nothing.
-  claim if action is :mirror(from) and old @trial is none {
+  claim if action is :build(:mirror(from)) and old @trial is none {
     image = mirror_image(was.bays, from)
     @cursor == old @cursor
       and @design().bays == (if is_buildable(was.gorge, image) { image } else { was.bays })
@@ -165,15 +165,15 @@ pub fn Game.act(edit self, action: Action) {
   // It never alters the half that it copies from, or the middle bay.
   claim every at, kept in was.bays {
     to_its_right = was.bays.size - 1 - at
-    if (action is :mirror(:left) and at <= to_its_right)
-        or (action is :mirror(:right) and at >= to_its_right) {
+    if (action is :build(:mirror(:left)) and at <= to_its_right)
+        or (action is :build(:mirror(:right)) and at >= to_its_right) {
       @design().bays.get(at) == kept
     }
   }
 
   // Pulling the scaffolding, and trying to build while it's out, leave the player's place alone.
   spec is_pull = action is :go_on and old @trial is none
-  spec is_ignored = (action is :left | :right or is_building) and old @trial is not none
+  spec is_ignored = action is :left | :right | :build(_) and old @trial is not none
   claim if is_pull or is_ignored {
     @trial is not none and @level == old @level and @cursor == old @cursor
   }
@@ -184,22 +184,17 @@ pub fn Game.act(edit self, action: Action) {
   }
 
   // Rebuilding never brings a fall's marks back, and keeps them for as long as it may.
-  claim if (action is :left | :right or is_building) and old @trial is none {
+  claim if action is :left | :right | :build(_) and old @trial is none {
     is_kept = may_be_marked(@design(), @bests[@level])
     identical(@last_fall, if is_kept { old @last_fall } else { none })
   }
 
   @refusal = none
   match action {
-    :left | :right | :change(_) | :travel(_) | :clear | :recall_best | :mirror(_)
-      if @trial is not none => {}
+    :left | :right | :build(_) if @trial is not none => {}
     :left => if @cursor > 0 { @cursor -= 1 }
     :right => @move_right()
-    :change(change) => @change(change)
-    :travel(way) => @travel(way)
-    :clear => @swap_in(Design.new(@design().gorge), :already_clear)
-    :recall_best => @recall_best()
-    :mirror(from) => @mirror(from)
+    :build(build) => @build(build)
     :previous_gorge => if @level > 0 { @visit(@level - 1) }
     :next_gorge => @visit_next()
     :go_on if @trial is none => (@trial, @is_new_best) = (Trial.new(@design()), false)
@@ -238,6 +233,18 @@ pub fn Game.shortfall(self) -> Int? {
 
 fn Game.move_right(edit self) {
   if @cursor + 1 < @design().bays.size { @cursor += 1 }
+}
+
+fn Game.build(edit self, build: Build) {
+  proved require @trial is none
+
+  match build {
+    :change(change) => @change(change)
+    :travel(way) => @travel(way)
+    :clear => @swap_in(Design.new(@design().gorge), :already_clear)
+    :recall_best => @recall_best()
+    :mirror(from) => @mirror(from)
+  }
 }
 
 // Laying moves on to the next bay, even past a block that's there, so one held key fills the span.

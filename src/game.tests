@@ -3,7 +3,7 @@ import random
 // A game with two blocks laid, and a trial of them in which every tick panics.
 pub fn broken() -> Game {
   var state = Game.new()
-  for _ in 0..2 { state.act(:change(:lay)) }
+  for _ in 0..2 { state.act(:build(:change(:lay))) }
   Game { ..state, trial: trial.broken(state.design()) }
 }
 
@@ -16,9 +16,9 @@ test "undo and redo agree with a plain list of versions for each gorge" (seed: u
   others = [
     Action.left,
     :right,
-    :clear,
-    :mirror(:left),
-    :mirror(:right),
+    :build(:clear),
+    :build(:mirror(:left)),
+    :build(:mirror(:right)),
     :go_on,
     :restore,
     :restore,
@@ -27,8 +27,10 @@ test "undo and redo agree with a plain list of versions for each gorge" (seed: u
   ]
   for _ in 0..120 {
     action: Action = match rng.below(3) {
-      0 => :change(if rng.chance(0.4) { :lay } else { Change.all[rng.below(Change.all.size)] })
-      1 => :travel(if rng.chance(0.6) { :undo } else { :redo })
+      0 => :build(
+        :change(if rng.chance(0.4) { :lay } else { Change.all[rng.below(Change.all.size)] })
+      )
+      1 => :build(:travel(if rng.chance(0.6) { :undo } else { :redo }))
       else => others[rng.below(others.size)]
     }
 
@@ -36,7 +38,7 @@ test "undo and redo agree with a plain list of versions for each gorge" (seed: u
     state.act(action)
     edit line = timelines[level]
     bays = state.designs[level].bays
-    if action is :travel(way) and is_up {
+    if action is :build(:travel(way)) and is_up {
       changed = if way is :undo { line.at } else { line.at + 1 }
       is_possible = 1 <= changed < line.versions.size
       expect is_possible == (state.refusal is none)
@@ -47,7 +49,7 @@ test "undo and redo agree with a plain list of versions for each gorge" (seed: u
     } else if is_up and bays != line.versions[line.at].0 {
       line.at += 1
       line.versions.truncate(line.at)
-      line.versions.push((bays, if action is :change(_) { cursor } else { none }))
+      line.versions.push((bays, if action is :build(:change(_)) { cursor } else { none }))
     }
 
     expect state.designs.map(design => design.bays)
@@ -58,13 +60,13 @@ test "undo and redo agree with a plain list of versions for each gorge" (seed: u
 test "a long history can be undone to the start, and redone to the end" {
   var state = Game.new()
   for step in 0..20_001 {
-    state.act(:change(if step % 2 == 0 { :raise } else { :lower }))
+    state.act(:build(:change(if step % 2 == 0 { :raise } else { :lower })))
   }
 
   for (way, base) in [(Way.undo, 15), (:redo, 16)] {
-    for _ in 0..20_001 { state.act(:travel(way)) }
+    for _ in 0..20_001 { state.act(:build(:travel(way))) }
     expect state.refusal is none and state.design().bays[0].base == base
-    state.act(:travel(way))
+    state.act(:build(:travel(way)))
     expect state.refusal is not none
   }
 }

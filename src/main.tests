@@ -65,7 +65,7 @@ test "a write that shares its event with a panic isn't taken for something else'
   var dropped = copy state  // as the screen drops it after a panic
   dropped.autosave.finish(dropped.game)
   state.game.act(:restore)
-  state.game.act(:change(:lay))
+  state.game.act(:build(:change(:lay)))
   state.autosave.finish(state.game)
   expect state.autosave.saving is :written(_)
 }

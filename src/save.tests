@@ -23,13 +23,13 @@ test "any game reopens with the same designs and bests, at the first bay with no
 ) {
   set_time_limit(120s)
   var rng = random.new(seed), state = Game.new()
-  others = [Action.left, :next_gorge, :previous_gorge, :travel(:undo), :recall_best]
+  others = [Action.left, :next_gorge, :previous_gorge, :build(:travel(:undo)), :build(:recall_best)]
   for _ in 0..3 {
     state.act(:restore)
-    for _ in 0..12 { state.act(:change(:lay)) }
+    for _ in 0..12 { state.act(:build(:change(:lay))) }
     for _ in 0..rng.below(4) {
       state.act(others[rng.below(others.size)])
-      state.act(:change(Change.all[rng.below(Change.all.size)]))
+      state.act(:build(:change(Change.all[rng.below(Change.all.size)])))
     }
 
     state.act(:go_on)

@@ -161,14 +161,14 @@ fn check_verdict_shown(state: Game, columns: Size, rows: Size) {
 fn as_laid(level: Size) -> Game {
   var state = Game.new()
   for _ in 0..level { state.act(:next_gorge) }
-  for _ in 0..state.design().bays.size { state.act(:change(:lay)) }
+  for _ in 0..state.design().bays.size { state.act(:build(:change(:lay))) }
   state
 }
 
 fn Game.change_bay(edit self, at: Int, change: Change) {
   while @cursor > at { @act(:left) }
   while @cursor < at { @act(:right) }
-  @act(:change(change))
+  @act(:build(:change(change)))
 }
 
 fn bridge(level: Size) -> Game {

@@ -431,10 +431,10 @@ test "whatever the hint says to do helps at the arrows that it names" (seed: u32
   set_time_limit(120s)
   var rng = random.new(seed), player = Player {}
   for _ in 0..rng.below(8) { player.app.game.act(:next_gorge) }
-  for _ in 0..16 { player.app.game.act(:change(:lay)) }
+  for _ in 0..16 { player.app.game.act(:build(:change(:lay))) }
   for _ in 0..rng.below(6) {
     change = [Change.raise, :lower, :thicken, :add_ballast][rng.below(4)]
-    for _ in 0..=rng.below(2) { player.app.game.act(:change(change)) }
+    for _ in 0..=rng.below(2) { player.app.game.act(:build(:change(change))) }
     way = [Action.left, :right][rng.below(2)]
     for _ in 0..[1, 2, 5, 16][rng.below(4)] { player.app.game.act(way) }
   }
