@@ -19,7 +19,6 @@ pub type Half = left | right
 
 // Some refusals have a second form, for when their advice couldn't be followed.
 pub table Refusal | message: Str {
-  already_laid    | "There's a block here already."
   no_block        | "There's no block here yet. Space lays one."
   cannot_lay      | "There's no block here yet."
   no_stone        | "Not enough stone. Thin another block to get some back."
@@ -31,12 +30,6 @@ pub table Refusal | message: Str {
   too_high        | "The crane can't reach any higher."
   too_low         | "Any lower, and it would be in the way of the ships."
   near_water      | "Any lower, and it would be too near the water."
-  no_past         | "There's nothing to undo."
-  no_future       | "There's nothing to redo."
-  already_clear   | "There's nothing to clear."
-  no_best         | "There's nothing to do: this gorge has no best bridge yet."
-  already_best    | "There's nothing to do: this is your best bridge already."
-  halves_match    | "There's nothing to do: the halves match already."
   copy_too_low    | "The copy would be in a ship's way. Raise the half that you're copying."
   copy_stuck_low  | "The copy would be in a ship's way, and the crane can't reach any higher."
   copy_no_stone   | "Not enough stone for the copy. Thin the half that you're copying."
@@ -110,7 +103,7 @@ pub fn Design.ballast_left(self) -> Int {
   @gorge.ballast - @bays.sum(bay => bay.ballast)
 }
 
-// Fails with a Refusal.
+// Fails with a Refusal. Laying a block where there is one changes nothing.
 pub fn Design.apply(edit self, at: Size, change: Change) {
   require at < @bays.size
 
@@ -147,6 +140,7 @@ pub fn Design.apply(edit self, at: Size, change: Change) {
     @bays[at] == Bay { ..was, ballast: was.ballast + 1 }
   }
 
+  claim if change is :lay and was.depth > 0 { succeeds and @bays[at] == was }
   claim if change is :lay and height + usual_depth <= ceiling and stone >= min_depth {
     @bays[at].depth > 0 and @bays[at].base == was.base and @bays[at].ballast == was.ballast
   }
@@ -241,7 +235,7 @@ fn changed(bay: Bay, change: Change, new_depth: Size) -> Bay {
   match change {
     :raise => Bay { ..bay, base: bay.base + 1 }
     :lower => Bay { ..bay, base: bay.base - 1 }
-    :lay if bay.is_laid() => fail Refusal.already_laid
+    :lay if bay.is_laid() => bay
     :lay => Bay { ..bay, depth: new_depth }
     _ if not bay.is_laid() => fail Refusal.no_block
     :lift_off => Bay { base: bay.base }

@@ -49,7 +49,9 @@ test "a change needs something to work on" {
   var design = small_design(8)
   expect design.apply(0, each(Change.thicken, :add_ballast, :lift_off)) fails Refusal.no_block
   design.apply(0, :lay)
-  expect design.apply(0, :lay) fails Refusal.already_laid
+  laid = copy design
+  design.apply(0, :lay)
+  expect design == laid
   expect design.apply(0, :thin) fails Refusal.too_thin
   expect design.apply(0, :remove_ballast) fails Refusal.bare
 }

@@ -12,7 +12,7 @@ pub type Game {
   pub readonly bests: List<Bridge?>,      // likewise
   pub readonly level: Size = 0,
   pub readonly cursor: Size = 0,           // the selected bay
-  pub readonly refusal: Refusal? = none,   // why the last action did nothing
+  pub readonly notice: Notice? = none,     // why the last action did nothing
   pub readonly trial: Trial? = none,       // none while the scaffolding is up
   pub readonly is_new_best: Bool = false,  // whether the latest trial changed the best
   pub readonly last_fall: Fall? = none,    // in this gorge, to guide the next try
@@ -58,6 +58,18 @@ pub type Game {
 // A fall's figure and arrows don't belong on the best bridge, or where there's no block.
 spec fn may_be_marked(design: Design, best: Bridge?) -> Bool {
   design.bays != best?.design.bays and any bay in design.bays { bay.depth > 0 }
+}
+
+// Why an action did nothing.
+pub type Notice = refused(Refusal) | nothing_to_do(NothingToDo)
+
+pub table NothingToDo | message: Str {
+  no_past             | "There's nothing to undo."
+  no_future           | "There's nothing to redo."
+  already_clear       | "There's nothing to clear."
+  no_best             | "There's nothing to do: this gorge has no best bridge yet."
+  already_best        | "There's nothing to do: this is your best bridge already."
+  halves_match        | "There's nothing to do: the halves match already."
 }
 
 // What can be done to a design.
@@ -139,7 +151,7 @@ pub fn Game.act(edit self, action: Action) {
         and identical(later.toward(way), step.next)
         and leads(later.away_from(way), was, step.bay, earlier.away_from(way))
     } else {
-      identical(@design(), was) and identical(later, earlier) and @refusal is not none
+      identical(@design(), was) and identical(later, earlier) and @notice is not none
     }
   }
 
@@ -159,7 +171,7 @@ pub fn Game.act(edit self, action: Action) {
     image = mirror_image(was.bays, from)
     @cursor == old @cursor
       and @design().bays == (if is_buildable(was.gorge, image) { image } else { was.bays })
-      and (@refusal is not none) == (@design().bays == was.bays)
+      and (@notice is not none) == (@design().bays == was.bays)
   }
 
   // It never alters the half that it copies from, or the middle bay.
@@ -189,7 +201,7 @@ pub fn Game.act(edit self, action: Action) {
     identical(@last_fall, if is_kept { old @last_fall } else { none })
   }
 
-  @refusal = none
+  @notice = none
   match action {
     :left | :right | :build(_) if @trial is not none => {}
     :left => if @cursor > 0 { @cursor -= 1 }
@@ -253,11 +265,11 @@ fn Game.change(edit self, change: Change) {
 
   var after = copy @designs[@level]
   after.apply(@cursor, change) catch refusal {
-    if refusal is :already_laid { @move_right() } else { @refusal = refusal }
+    @notice = :refused(refusal)
     return
   }
 
-  @step_to(after, @cursor)
+  if after.bays != @design().bays { @step_to(after, @cursor) }
   if change is :lay { @move_right() }
 }
 
@@ -267,7 +279,7 @@ fn Game.recall_best(edit self) {
   if @bests[@level] is some(best) {
     @swap_in(best.design, :already_best)
   } else {
-    @refusal = :no_best
+    @notice = :nothing_to_do(:no_best)
   }
 }
 
@@ -275,7 +287,7 @@ fn Game.mirror(edit self, from: Half) {
   proved require @trial is none
 
   after = @design().mirrored(from) catch refusal {
-    @refusal = refusal
+    @notice = :refused(refusal)
     return
   }
 
@@ -283,10 +295,14 @@ fn Game.mirror(edit self, from: Half) {
 }
 
 // Replaces the whole design, as one change.
-fn Game.swap_in(edit self, take design: Design, if_same: Refusal) {
+fn Game.swap_in(edit self, take design: Design, if_same: NothingToDo) {
   proved require @trial is none and identical(design.gorge, @design().gorge)
 
-  if design.bays == @design().bays { @refusal = if_same } else { @step_to(design, none) }
+  if design.bays == @design().bays {
+    @notice = :nothing_to_do(if_same)
+  } else {
+    @step_to(design, none)
+  }
 }
 
 fn Game.step_to(edit self, take design: Design, bay: Size?) {
@@ -301,7 +317,7 @@ fn Game.travel(edit self, way: Way) {
   if @histories[@level].travel(way, edit @designs[@level]) is some(step) {
     @cursor = step.bay else @cursor
   } else {
-    @refusal = if way is :undo { :no_past } else { :no_future }
+    @notice = :nothing_to_do(if way is :undo { :no_past } else { :no_future })
   }
 }
 

@@ -41,7 +41,7 @@ test "undo and redo agree with a plain list of versions for each gorge" (seed: u
     if action is :build(:travel(way)) and is_up {
       changed = if way is :undo { line.at } else { line.at + 1 }
       is_possible = 1 <= changed < line.versions.size
-      expect is_possible == (state.refusal is none)
+      expect is_possible == (state.notice is none)
       expect state.cursor == if is_possible { line.versions[changed].1 else cursor } else { cursor }
       if is_possible {
         line.at = if way is :undo { changed - 1 } else { changed }
@@ -65,8 +65,12 @@ test "a long history can be undone to the start, and redone to the end" {
 
   for (way, base) in [(Way.undo, 15), (:redo, 16)] {
     for _ in 0..20_001 { state.act(:build(:travel(way))) }
-    expect state.refusal is none and state.design().bays[0].base == base
+    expect state.notice is none and state.design().bays[0].base == base
     state.act(:build(:travel(way)))
-    expect state.refusal is not none
+    expect state.notice is not none
   }
+}
+
+test "each notice that there's nothing to do reads in full at 80 columns, after the margin" {
+  expect each(NothingToDo.all).message.char_count() < 80
 }

@@ -1,7 +1,7 @@
-// The words on the row under the picture. A refusal and a gorge's advice bring their own.
+// The words on the row under the picture. A notice and a gorge's advice bring their own.
 import ./arch { Pivot }
 import ./autosave { Saving }
-import ./game { Game }
+import ./game { Game, Notice }
 import ./gorge { Gorge }
 import ./trial { Trial }
 
@@ -13,7 +13,7 @@ pub fn current(state: Game, saving: Saving) -> (Text, Tone) {
   }
 
   if state.trial is some(trial) { return about_trial(trial, state.is_new_best) }
-  if state.refusal is some(refusal) { return (refusal.message, :warning) }
+  if state.notice is some(notice) { return (about_notice(notice), :warning) }
   if not arch.open_joints(state.design()).is_empty() {
     return ("The stones don't meet at X. Raise, lower or thicken them until they do.", :warning)
   }
@@ -24,6 +24,13 @@ pub fn current(state: Game, saving: Saving) -> (Text, Tone) {
 fn as_sentence(phrase: Str) -> Text {
   first = phrase.first_bytes(1)
   "{first.upper_ascii()}{phrase[first.size..]}."
+}
+
+fn about_notice(notice: Notice) -> Text {
+  match notice {
+    :refused(refusal) => refusal.message
+    :nothing_to_do(reason) => reason.message
+  }
 }
 
 fn about_trial(trial: Trial, is_new_best: Bool) -> (Text, Tone) {

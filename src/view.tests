@@ -244,7 +244,7 @@ test "< and > do nothing while the scaffolding is out" {
   _ = player.press("{each(" ", lay_all)}\r")
   screen = player.wait(each(0, 600))
   before = copy player.app.game
-  expect player.press(each("<", ">")) == screen and player.app.game.refusal is none
+  expect player.press(each("<", ">")) == screen and player.app.game.notice is none
   expect player.app.game.designs == before.designs and player.app.game.histories == before.histories
 }
 
