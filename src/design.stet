@@ -1,5 +1,6 @@
 // What the player has built in one gorge, and the changes that they can make to it.
 import ./gorge { Gorge, ceiling, lowest_base }
+import ./refusals { Refusal }
 
 pub const min_depth = 2
 const usual_depth = 3
@@ -9,7 +10,7 @@ const usual_depth = 3
 pub data Bay { base: Int, depth: Size = 0, ballast: Size = 0 }
 
 pub fn Bay.is_laid(self) -> Bool { @depth > 0 }
-fn Bay.can_be_thinned(self) -> Bool { @depth > min_depth }
+pub fn Bay.can_be_thinned(self) -> Bool { @depth > min_depth }
 pub fn Bay.top(self) -> Int { @base + @depth + @ballast }
 
 pub type Change = lay | lift_off | raise | lower | thicken | thin | add_ballast | remove_ballast
@@ -17,25 +18,8 @@ pub type Change = lay | lift_off | raise | lower | thicken | thin | add_ballast 
 // With an odd number of bays, the middle one is in neither half.
 pub type Half = left | right
 
-// Some refusals have a second form, for when their advice couldn't be followed.
-pub table Refusal | message: Str {
-  no_block        | "There's no block here yet. Space lays one."
-  cannot_lay      | "There's no block here yet."
-  no_stone        | "Not enough stone. Thin another block to get some back."
-  stone_spent     | "Not enough stone. The supply is used up."
-  no_ballast      | "No ballast left. Take some off another block."
-  ballast_spent   | "No ballast left. The supply is used up."
-  bare            | "There's no ballast on this block."
-  too_thin        | "A block can't be cut any thinner."
-  too_high        | "The crane can't reach any higher."
-  too_low         | "Any lower, and it would be in the way of the ships."
-  near_water      | "Any lower, and it would be too near the water."
-  copy_too_low    | "The copy would be in a ship's way. Raise the half that you're copying."
-  copy_stuck_low  | "The copy would be in a ship's way, and the crane can't reach any higher."
-  copy_no_stone   | "Not enough stone for the copy. Thin the half that you're copying."
-  thick_middle    | "Not enough stone for the copy. Thin the middle block."
-  copy_no_ballast | "Not enough ballast for the copy. Take some off the half that you're copying."
-}
+// The rules of building that a row of bays can break.
+pub type Limit = water | mast | stone | ballast | crane | thinness
 
 pub type Design { pub readonly gorge: Gorge, pub readonly bays: List<Bay> }
   // No design holds more stone or ballast than its gorge provides.
@@ -74,20 +58,33 @@ pub spec fn is_buildable(gorge: Gorge, bays: [Bay]) -> Bool {
     }
 }
 
-// For bays that come from outside, whose numbers may be of any size.
+// The one check of those rules, for numbers of any size. If several limits are broken, the order
+// here decides which the player is told of.
+fn broken_limit(gorge: Gorge, bays: [Bay]) -> Limit? {
+  require bays.size == gorge.scaffold.size
+
+  claim never panics
+  claim (result is none) == is_buildable(gorge, bays)
+
+  if bays.any(bay => bay.base < lowest_base) { return :water }
+  for at, bay in bays {
+    if bay.base < gorge.headroom(at) { return :mast }
+  }
+
+  if bays.sum(bay => bay.depth) > gorge.stone { return :stone }
+  if bays.sum(bay => bay.ballast) > gorge.ballast { return :ballast }
+  if bays.any(bay => bay.base > ceiling or bay.top() > ceiling) { return :crane }
+  if bays.any(bay => bay.depth < min_depth and bay.depth + bay.ballast > 0) { return :thinness }
+  none
+}
+
+// For bays that come from outside.
 pub fn Design.of(gorge: Gorge, bays: [Bay]) -> Design? {
   claim never panics
   claim (result is not none) == is_buildable(gorge, bays)
   claim if result is some(design) { identical(design.gorge, gorge) and design.bays == bays }
 
-  if bays.size != gorge.scaffold.size { return none }
-  for at, bay in bays {
-    if bay.base < gorge.headroom(at) or bay.base > ceiling or bay.top() > ceiling { return none }
-    if bay.depth < min_depth and bay.depth + bay.ballast > 0 { return none }
-  }
-
-  if bays.sum(bay => bay.depth) > gorge.stone { return none }
-  if bays.sum(bay => bay.ballast) > gorge.ballast { return none }
+  if bays.size != gorge.scaffold.size or broken_limit(gorge, bays) is not none { return none }
   Design { gorge, bays }
 }
 
@@ -148,37 +145,21 @@ pub fn Design.apply(edit self, at: Size, change: Change) {
   before = @bays[at]
   new_depth = @new_block_depth()
   after = changed(before, change, new_depth) catch :no_block {
-    can_lay = @objection(at, Bay { ..before, depth: new_depth }) is none
-    fail if can_lay { Refusal.no_block } else { Refusal.cannot_lay }
+    can_lay = broken_limit(@gorge, @bays_with(at, Bay { ..before, depth: new_depth })) is none
+    fail if can_lay { Refusal.no_block_with_advice } else { Refusal.no_block }
   }
 
-  if @objection(at, after) is some(refusal) { fail refusal }
-  @bays[at] = after
+  bays = @bays_with(at, after)
+  if broken_limit(@gorge, bays) is some(limit) { fail refusals.for_change(self, at, limit) }
+  @bays = bays
 }
 
-// Why this bay can't become `after`, if it can't.
-fn Design.objection(self, at: Size, after: Bay) -> Refusal? {
+fn Design.bays_with(self, at: Size, bay: Bay) -> List<Bay> {
   require at < @bays.size
 
-  before = @bays[at]
-  if after.depth - before.depth > @stone_left() {
-    return if @has_other(at, bay => bay.can_be_thinned()) { :no_stone } else { :stone_spent }
-  }
-
-  if after.ballast - before.ballast > @ballast_left() {
-    return if @has_other(at, bay => bay.ballast > 0) { :no_ballast } else { :ballast_spent }
-  }
-
-  if after.top() > ceiling { return :too_high }
-  if after.base < lowest_base { return :near_water }
-  if after.base < @gorge.headroom(at) { return :too_low }
-  none
-}
-
-fn Design.has_other(self, at: Size, is_wanted: fn(Bay) -> Bool) -> Bool {
-  require at < @bays.size
-
-  @bays[..at].any(is_wanted) or @bays[at + 1..].any(is_wanted)
+  var bays = copy @bays
+  bays[at] = bay
+  bays
 }
 
 // One half and any middle bay as they are, and that half again in reverse in place of the other.
@@ -204,27 +185,12 @@ pub fn Design.mirrored(self, from: Half) -> Design {
   })
 
   prove bays == image
-  var is_stuck_low = false
-  for at, bay in bays {
-    if bay.base < @gorge.headroom(at) {
-      if bay.top() < ceiling { fail Refusal.copy_too_low }
-      is_stuck_low = true
-    }
-  }
-
-  if is_stuck_low { fail Refusal.copy_stuck_low }
-
-  // Every gorge has the stone for the thinnest ring, so the excess is in the half or the middle.
-  if bays.sum(bay => bay.depth) > @gorge.stone {
-    can_thin_half = bays[..bays.size / 2].any(bay => bay.can_be_thinned())
-    fail if can_thin_half { Refusal.copy_no_stone } else { Refusal.thick_middle }
-  }
-
-  if bays.sum(bay => bay.ballast) > @gorge.ballast { fail Refusal.copy_no_ballast }
+  if broken_limit(@gorge, bays) is some(limit) { fail refusals.for_copy(@gorge, bays, limit) }
   Design { gorge: @gorge, bays }
 }
 
-// A new block is cut thin if there isn't the stone to fill every empty bay at the usual depth.
+// A new block has the usual depth only if the gorge's whole supply would fill every bay at that
+// depth, and what's left of it would still fill every empty one. Otherwise it's cut thin.
 fn Design.new_block_depth(self) -> Size {
   empty_bays = @bays.count(bay => not bay.is_laid())
   is_plentiful = @gorge.stone >= usual_depth * @bays.size
@@ -240,7 +206,6 @@ fn changed(bay: Bay, change: Change, new_depth: Size) -> Bay {
     _ if not bay.is_laid() => fail Refusal.no_block
     :lift_off => Bay { base: bay.base }
     :thicken => Bay { ..bay, depth: bay.depth + 1 }
-    :thin if not bay.can_be_thinned() => fail Refusal.too_thin
     :thin => Bay { ..bay, depth: bay.depth - 1 }
     :add_ballast => Bay { ..bay, ballast: bay.ballast + 1 }
     :remove_ballast if bay.ballast == 0 => fail Refusal.bare

@@ -29,9 +29,9 @@ test "blocks are cut thin when stone is short" {
 test "the supplies run out, and lifting a block off returns it and its ballast" {
   var design = small_design(3)
   for change in [Change.lay, :thicken, :add_ballast, :add_ballast] { design.apply(0, change) }
-  expect design.apply(0, :thicken) fails Refusal.stone_spent
-  expect design.apply(1, :lay) fails Refusal.no_stone
-  expect design.apply(0, :add_ballast) fails Refusal.ballast_spent
+  expect design.apply(0, :thicken) fails Refusal.no_stone
+  expect design.apply(1, :lay) fails Refusal.no_stone_with_advice
+  expect design.apply(0, :add_ballast) fails Refusal.no_ballast
 
   design.apply(0, :lift_off)
   expect design.stone_left() == 3 and design.ballast_left() == 2
@@ -47,7 +47,10 @@ test "the arch stays above the mast and within the crane's reach" {
 
 test "a change needs something to work on" {
   var design = small_design(8)
-  expect design.apply(0, each(Change.thicken, :add_ballast, :lift_off)) fails Refusal.no_block
+  expect design.apply(
+    0,
+    each(Change.thicken, :add_ballast, :lift_off),
+  ) fails Refusal.no_block_with_advice
   design.apply(0, :lay)
   laid = copy design
   design.apply(0, :lay)
@@ -96,7 +99,7 @@ test "a copy can use the last of the supplies, with what it replaces, but no mor
   design.apply(0, :thicken)
   design.apply(0, :remove_ballast)
   design.apply(3, :add_ballast)
-  expect design.mirrored(:left) fails Refusal.copy_no_stone
+  expect design.mirrored(:left) fails Refusal.copy_no_stone_thin_half
   expect design.mirrored(:right) fails Refusal.copy_no_ballast
 }
 
@@ -106,18 +109,18 @@ test "a copy can touch a mast that's off center, but can't go below it, even wit
   while design.bays[twin].base > 26 { design.apply(twin, :lower) }
   expect design.mirrored(from).bays[design.bays.size - 1 - twin] == Bay { base: 26 }
   design.apply(twin, :lower)
-  expect design.mirrored(from) fails Refusal.copy_too_low
+  expect design.mirrored(from) fails Refusal.copy_too_low_with_advice
 }
 
 test "Space isn't suggested where there's no stone or no room for a block" {
   var scarce = small_design(3), high = small_design(12)
   scarce.apply(0, :lay)
-  expect scarce.apply(1, :thicken) fails Refusal.cannot_lay
+  expect scarce.apply(1, :thicken) fails Refusal.no_block
 
   high.apply(1, :raise)
-  expect high.apply(1, :thicken) fails Refusal.no_block
+  expect high.apply(1, :thicken) fails Refusal.no_block_with_advice
   high.apply(1, :raise)
-  expect high.apply(1, :thicken) fails Refusal.cannot_lay
+  expect high.apply(1, :thicken) fails Refusal.no_block
 }
 
 test "raising isn't suggested once the bay whose copy is too low is at the crane's reach" {
@@ -126,11 +129,11 @@ test "raising isn't suggested once the bay whose copy is too low is at the crane
   for _ in 0..10 { design.apply(3, :add_ballast) }
   for _ in 0..3 { design.apply(3, :raise) }
   for _ in 0..5 {
-    expect design.mirrored(:left) fails Refusal.copy_too_low
+    expect design.mirrored(:left) fails Refusal.copy_too_low_with_advice
     design.apply(4, :raise)
   }
 
-  expect design.mirrored(:left) fails Refusal.copy_stuck_low
+  expect design.mirrored(:left) fails Refusal.copy_too_low
 }
 
 // A few bays are changed a great deal, so that the supplies and the crane's reach run out.

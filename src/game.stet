@@ -1,8 +1,9 @@
 // The whole game, and what the player can do to it. It knows nothing about the screen or the keys.
 import ./bridge { Bridge, is_better }
-import ./design { Bay, Change, Design, Half, Refusal, is_buildable, mirror_image }
+import ./design { Bay, Change, Design, Half, is_buildable, mirror_image }
 import ./gorges
 import ./history { History, Way, leads }
+import ./refusals { Refusal }
 import ./statics { has_margin }
 import ./trial { Fall, Trial }
 
