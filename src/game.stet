@@ -1,4 +1,6 @@
 // The whole game, and what the player can do to it. It knows nothing about the screen or the keys.
+part game_claims
+
 import ./bridge { Bridge, is_better }
 import ./design { Bay, Change, Design, Half, is_buildable, mirror_image }
 import ./gorges
@@ -56,11 +58,6 @@ pub type Game {
     }
   }
 
-// A fall's figure and arrows don't belong on the best bridge, or where there's no block.
-spec fn may_be_marked(design: Design, best: Bridge?) -> Bool {
-  design.bays != best?.design.bays and any bay in design.bays { bay.depth > 0 }
-}
-
 // Why an action did nothing.
 pub type Notice = refused(Refusal) | nothing_to_do(NothingToDo)
 
@@ -109,98 +106,33 @@ pub fn Game.resume(take designs: List<Design>, take bests: List<Bridge?>, level:
 pub fn Game.design(self) -> read Design { @designs[@level] }
 
 pub fn Game.act(edit self, action: Action) {
-  // Only building changes a design, and nothing can be built while the scaffolding is out.
-  claim if action is not :build(_) or old @trial is not none {
-    identical(@designs, old @designs) and identical(@histories, old @histories)
-  }
+  // game_claims.stet spells these out.
+  spec before = old self
+  spec was_up = before.trial is none
+  claim keeps_other_gorges(before, self) and identical(@bests, before.bests)
+  claim if action is not :build(_) or not was_up { builds_nothing(before, self) }
 
-  // Building in one gorge leaves the others as they were.
-  claim @designs.size == (old @designs).size
-  claim every level, kept in old @designs {
-    if level != old @level {
-      identical(@designs[level], kept) and identical(@histories[level], (old @histories)[level])
-    }
-  }
+  // Building.
+  claim if action is :build(:change(_)) { keeps_other_bays(before, self) }
+  claim if action is :build(build) and build is not :travel(_) { is_one_step(before, self, build) }
+  claim if action is :build(:travel(way)) and was_up { travels(before, self, way) }
+  claim if action is :build(:clear) and was_up { clears(before, self) }
+  claim if action is :build(:recall_best) and was_up { recalls_best(before, self) }
+  claim if action is :build(:mirror(from)) and was_up { mirrors(before, self, from) }
+  claim if action is :build(:mirror(from)) { keeps_copied_half(before, self, from) }
 
-  // Within its gorge, a change to a bay changes only the selected one.
-  spec was = old @designs[@level]
-  claim every at, kept in was.bays {
-    if action is :build(:change(_)) and at != old @cursor {
-      @designs[old @level].bays.get(at) == kept
-    }
-  }
-
-  // A key that changes the design is one step, and drops what could be redone. No other key is.
-  spec earlier = old @histories[@level]
-  claim if action is :build(build) and build is not :travel(_) {
-    later = @histories[old @level]
-    bay: Size? = if action is :build(:change(_)) { old @cursor } else { none }
-    if @design().bays == was.bays {
-      identical(later, earlier)
+  // Choosing a bay and building both wait while the scaffolding is out.
+  claim if action is :left | :right | :build(_) {
+    if was_up {
+      keeps_marks_while_it_may(before, self)
     } else {
-      leads(later.past, was, bay, earlier.past) and later.future is none
+      @trial is not none and keeps_place(before, self)
     }
   }
 
-  // Undo gives back the last step's design and selects its bay, and keeps this one to be redone.
-  // Redo does the same the other way.
-  claim if action is :build(:travel(way)) and old @trial is none {
-    later = @histories[old @level]
-    if earlier.toward(way) is some(step) {
-      identical(@design(), step.design)
-        and @cursor == (step.bay else old @cursor)
-        and identical(later.toward(way), step.next)
-        and leads(later.away_from(way), was, step.bay, earlier.away_from(way))
-    } else {
-      identical(@design(), was) and identical(later, earlier) and @notice is not none
-    }
-  }
-
-  claim if action is :build(:clear) and old @trial is none {
-    @design().bays == was.gorge.scaffold.map(base => Bay { base }) and @cursor == old @cursor
-  }
-
-  claim identical(@bests, old @bests)
-  claim if action is :build(:recall_best) and old @trial is none {
-    @cursor == old @cursor
-      and @design().bays == if @bests[@level] is some(best) { best.design.bays } else { was.bays }
-  }
-
-  // Mirroring makes the whole copy if that's within the rules of building, and otherwise none of
-  // it. The player is told whenever it changes nothing.
-  claim if action is :build(:mirror(from)) and old @trial is none {
-    image = mirror_image(was.bays, from)
-    @cursor == old @cursor
-      and @design().bays == (if is_buildable(was.gorge, image) { image } else { was.bays })
-      and (@notice is not none) == (@design().bays == was.bays)
-  }
-
-  // It never alters the half that it copies from, or the middle bay.
-  claim every at, kept in was.bays {
-    to_its_right = was.bays.size - 1 - at
-    if (action is :build(:mirror(:left)) and at <= to_its_right)
-        or (action is :build(:mirror(:right)) and at >= to_its_right) {
-      @design().bays.get(at) == kept
-    }
-  }
-
-  // Pulling the scaffolding, and trying to build while it's out, leave the player's place alone.
-  spec is_pull = action is :go_on and old @trial is none
-  spec is_ignored = action is :left | :right | :build(_) and old @trial is not none
-  claim if is_pull or is_ignored {
-    @trial is not none and @level == old @level and @cursor == old @cursor
-  }
-
-  // One key brings the scaffolding back, in the same gorge and with the same bay selected.
-  claim if action is :restore {
-    @trial is none and @level == old @level and @cursor == old @cursor
-  }
-
-  // Rebuilding never brings a fall's marks back, and keeps them for as long as it may.
-  claim if action is :left | :right | :build(_) and old @trial is none {
-    is_kept = may_be_marked(@design(), @bests[@level])
-    identical(@last_fall, if is_kept { old @last_fall } else { none })
-  }
+  // One key pulls the scaffolding, and one brings it back.
+  claim if action is :go_on and was_up { @trial is not none and keeps_place(before, self) }
+  claim if action is :restore { @trial is none and keeps_place(before, self) }
 
   @notice = none
   match action {
