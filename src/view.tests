@@ -1,44 +1,16 @@
-// A Session runs the view with no terminal.
 import random
 import system { FakeDisk, FsError }
-import ./app { App, tick }
+import ./app { tick }
 import ./arch { Cart, Pivot }
 import ./design { Change, Design }
 import ./game { Action }
 import ./model
+import ./play/player {
+  Player, above_message, down, has_line, keys_to_bridge, lay_all, left, message, message_row, right,
+  shows, up,
+}
 import ./save_file
 import ./solutions
-
-const up = "\x1b[A"
-const down = "\x1b[B"
-const right = "\x1b[C"
-const left = "\x1b[D"
-
-type Player {
-  app: App = App.new(Game.new(), save_file.unopened()),
-  session: ui.Session = ui.Session.new((80, 24)),
-  has_color: Bool = true,
-}
-
-fn Player.screen(edit self) -> Text {
-  @session.render((edit provider) => with ui.View = edit provider { @app.show(@has_color) }).text()
-}
-
-// Returns the text on the screen after these keys.
-fn Player.press(edit self, keys: Str) -> Text {
-  @session.send_keys(keys)
-  @screen()
-}
-
-// Returns the text on the screen after this many ticks.
-fn Player.wait(edit self, ticks: Int) -> Text {
-  for _ in 0..ticks { @app.game.tick() }
-  @screen()
-}
-
-fn has_line(screen: Str) -> Bool { screen.char_list().count(char => char is '⠁'..='⣿') > 40 }
-
-const lay_all = " ".repeat(16)
 
 test "n and p move through the gorges, and stop at each end" {
   var player = Player {}
@@ -74,11 +46,11 @@ test "the other keys for a change do the same, and Backspace or Delete lifts a b
 
 test "Space moves past a block that's there, with no refusal and no step" {
   var player = Player {}
-  expect player.message(" {left} ", "Stone 45/48")
+  expect player.message_after(" {left} ", "Stone 45/48")
     == "Lay a block in every bay with Space, then pull the scaffolding with Enter."
   expect player.screen().contains("Bay 2:")
   expect shows(player.press("u"), ["Stone 48/48", "Bay 1:"])
-  expect player.message("u", "Stone 48/48") == "There's nothing to undo."
+  expect player.message_after("u", "Stone 48/48") == "There's nothing to undo."
 }
 
 test "the selected bay's height, depth and ballast are shown while building" {
@@ -143,14 +115,6 @@ test "Enter pulls the scaffolding, and leads on from an arch that stands" {
   expect has_line(screen) and not screen.contains("┃") and screen.contains("(best 81%)")
   expect player.press("\r").contains("2/8 Abbot's Leap")
 }
-
-// Pulls the scaffolding, and returns the text on the screen once the trial has ended.
-fn Player.pull(edit self) -> Text {
-  _ = @press("\r")
-  @wait(600)
-}
-
-fn shows(screen: Str, texts: [Str]) -> Bool { texts.all(text => screen.contains(text)) }
 
 test "a higher percentage is a new best, a lower one isn't, and g brings the best back" {
   var player = Player {}
@@ -259,9 +223,9 @@ test "between uneven banks, mirroring can open a gap" {
   screen = player.press("nn{lay_all}>")
   expect screen.contains("Bay 14: height 21")
   expect arch.open_joints(player.app.game.design()).map(gap => gap.x) == [14.0 * 4.0]
-  picture = screen.lines()[..22]
-  expect picture.sum(line => line.count("X")) == 1
-  expect picture.any(line => line.char_list().find('X') is some(column) and column > 60)
+  picture = above_message(screen)
+  expect picture.count("X") == 1
+  expect picture.lines().any(line => line.char_list().find('X') is some(column) and column > 60)
 
   undone = player.press("u")
   expect undone.contains("Bay 14: height 10") and not undone.contains("X")
@@ -288,39 +252,36 @@ test "a copy that doesn't fit is refused in full, with the reason, and isn't a s
   expect player.app.game.designs == before.designs and player.app.game.histories == before.histories
 }
 
-// Returns the message after these keys, and checks the supply in the title.
-fn Player.message(edit self, keys: Str, supply: Str) -> Text {
-  screen = @press(keys)
-  expect screen.lines()[0].contains(supply)
-  screen.lines()[22].trim()
-}
-
 test "+ says to thin another block only if one can be thinned" {
   var player = Player {}
-  expect player.message("nnn{" ".repeat(15)}++", "Stone 0/31")
+  expect player.message_after("nnn{" ".repeat(15)}++", "Stone 0/31")
     == "Not enough stone. The supply is used up."
-  expect player.message("{left}+", "Stone 0/31").contains("Thin another block")
+  expect player.message_after("{left}+", "Stone 0/31").contains("Thin another block")
 }
 
 test "b says to take ballast off another block only if one has some" {
   var player = Player {}
-  expect player.message(" {left}{"b".repeat(13)}", "Ballast 0/12")
+  expect player.message_after(" {left}{"b".repeat(13)}", "Ballast 0/12")
     == "No ballast left. The supply is used up."
-  expect player.message("{right} {left}b", "Ballast 0/12").contains("Take some off another block")
+  expect player.message_after("{right} {left}b", "Ballast 0/12")
+    .contains("Take some off another block")
 }
 
 test "a mirroring says to thin the middle block if the half can't be thinned" {
   var player = Player {}
-  expect player.message("nnn{right.repeat(7)}{" ".repeat(8)}{left.repeat(7)}++<", "Stone 13/31")
-    == "Not enough stone for the copy. Thin the middle block."
+  expect player.message_after(
+    "nnn{right.repeat(7)}{" ".repeat(8)}{left.repeat(7)}++<",
+    "Stone 13/31",
+  ) == "Not enough stone for the copy. Thin the middle block."
   expect player.press("-<").contains("Stone 0/31")
-  expect player.message("u{right}+<", "Stone 13/31").contains("Thin the half that you're copying")
+  expect player.message_after("u{right}+<", "Stone 13/31")
+    .contains("Thin the half that you're copying")
 }
 
 test "a mirroring doesn't say to raise a half that the crane can't raise" {
   var player = Player {}
   keys = "nnn{right.repeat(3)} {left}{"b".repeat(10)}{up.repeat(3)}{right}{up.repeat(5)}>"
-  expect player.message(keys, "Stone 29/31  Ballast 0/10")
+  expect player.message_after(keys, "Stone 29/31  Ballast 0/10")
     == "The copy would be in a ship's way, and the crane can't reach any higher."
 }
 
@@ -342,11 +303,9 @@ test "an arch that can't stand shows its best line, and four places where that e
   var player = Player {}
   _ = player.press("n{lay_all}\r")
   screen = player.wait(each(40, 600))
-
-  // The message has arrows too.
-  (picture, message) = (screen.lines()[..22].join("\n"), screen.lines()[22])
+  picture = above_message(screen)
   expect has_line(picture) and picture.count("▲") == 2 and picture.count("▼") == 2
-  expect message.contains("▲") and message.contains("▼")
+  expect shows(message(screen), ["▲", "▼"])
   expect player.app.game.bests.all(best => best is none) and player.press("\r").contains("2/8")
 }
 
@@ -490,7 +449,7 @@ test "a fall by hinges says how far short it was, for as long as the arrows stay
 
 // The figure, and how many arrows are in the picture.
 fn marks(screen: Str) -> (Bool, Int) {
-  picture = screen.lines()[..22].join("\n")
+  picture = above_message(screen)
   (picture.contains(" 19% short"), picture.count("▲") + picture.count("▼"))
 }
 
@@ -562,7 +521,7 @@ test "the warning and any reason for it read in full at 80 columns" {
   reason = save_file.explain(each(FsError.all))
   player.app.autosave = autosave.failed(reason)
   expect player.app.autosave.warn()
-  expect player.screen().lines()[22].lower_ascii()
+  expect player.screen().lines()[message_row].lower_ascii()
     == " press q again to quit without saving. {reason}.".lower_ascii()
 }
 
@@ -577,28 +536,6 @@ test "four hinges are marked as they open" {
   _ = player.press("n{lay_all}\r")
   screen = player.wait(90)
   expect screen.contains("It hinges open") and screen.count("●") == 4
-}
-
-table key_for(change: Change) -> Str {
-  :lay            => " "
-  :lift_off       => "x"
-  :raise          => up
-  :lower          => down
-  :thicken        => "+"
-  :thin           => "-"
-  :add_ballast    => "b"
-  :remove_ballast => "v"
-}
-
-// The keys that build a gorge's bridge on its bare scaffolding.
-fn keys_to_bridge(level: Size) -> Text {
-  var keys = lay_all, cursor = solutions.as_laid(level).bays.size - 1
-  for (at, change) in solutions.changes(level) {
-    keys += left.repeat(max(cursor - at, 0)) + right.repeat(max(at - cursor, 0)) + key_for(change)
-    cursor = at
-  }
-
-  keys
 }
 
 test "winning the last gorge alone isn't the whole game, and leads nowhere" {
@@ -653,7 +590,7 @@ test "each moment of a fall under the cart has its words, and the shortfall come
   var moments = List<(Text, Bool)>()
   while player.app.game.is_moving() {
     screen = player.wait(1)
-    moments.push((screen.lines()[22].trim(), screen.contains(" 29% short")))
+    moments.push((message(screen), screen.contains(" 29% short")))
   }
 
   moments.dedup()
@@ -709,7 +646,7 @@ test "? lists the keys, and nothing is built behind it" {
 
 test "the whole help shows at 80 by 24, and the bar of keys doesn't list mirroring" {
   var player = Player {}
-  expect player.screen().lines()[23]
+  expect player.screen().lines()[message_row + 1]
     == " ←→ move  Space lay  ↑↓ height  +- depth  bv ballast  Enter pull  ? help  q quit"
   expect shows(player.press("?"), [
     "choose a bay",
