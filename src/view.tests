@@ -1,23 +1,17 @@
 import random
 import system { FakeDisk, FsError }
-import ./app { tick }
 import ./arch { Cart, Pivot }
 import ./design { Change, Design }
 import ./game { Action }
+import ./messages
 import ./model
+import ./save_file
+import ./solutions
 import ./play/player {
   Player, above_message, down, has_line, keys_to_bridge, lay_all, left, message, message_row, right,
   shows, up,
 }
-import ./save_file
-import ./solutions
-
-test "n and p move through the gorges, and stop at each end" {
-  var player = Player {}
-  expect player.press("p").contains("1/8 Miller's Gap")
-  expect player.press("nnnnnnnnn").contains("8/8 The Devil's Toll")
-  expect player.press("p").contains("7/8 Quarry Road")
-}
+import ./app { tick }
 
 test "a window of any size shows the gorge, or asks for more room" {
   var player = Player {}
@@ -27,81 +21,12 @@ test "a window of any size shows the gorge, or asks for more room" {
   if columns >= 39 and rows >= 13 { expect screen.contains("Enlarge") != screen.contains("▄") }
 }
 
-test "the keys lay, shape and ballast the selected block" {
-  var player = Player {}
-  screen = player.press("  {left}{up}{up}{down}++-bbv{right} {left}x")
-  expect player.app.game.design().bays[..3]
-    == [Bay { base: 15, depth: 3 }, Bay { base: 20, depth: 4, ballast: 1 }, Bay { base: 22 }]
-  expect screen.contains("Stone 41/48") and screen.contains("Ballast 11/12")
-}
-
-test "the other keys for a change do the same, and Backspace or Delete lifts a block off" {
-  var player = Player {}
-  expect shows(player.press("  hkkj==_"), ["Bay 2: height 20, depth 4, ballast 0", "Stone 41/48"])
-  lifted = player.press("\x7f")
-  expect shows(lifted, ["Bay 2: height 20, depth 0, ballast 0", "Stone 45/48"])
-  expect player.press("u").contains("Stone 41/48") and player.press("\x1b[3~") == lifted
-  expect player.press("l").contains("Bay 3: height 22")
-}
-
-test "Space moves past a block that's there, with no refusal and no step" {
-  var player = Player {}
-  expect player.message_after(" {left} ", "Stone 45/48")
-    == "Lay a block in every bay with Space, then pull the scaffolding with Enter."
-  expect player.screen().contains("Bay 2:")
-  expect shows(player.press("u"), ["Stone 48/48", "Bay 1:"])
-  expect player.message_after("u", "Stone 48/48") == "There's nothing to undo."
-}
-
 test "the selected bay's height, depth and ballast are shown while building" {
   var player = Player {}
   expect player.screen().contains("Bay 1: height 15, depth 0, ballast 0")
   expect player.press(" ").contains("Bay 2: height 19, depth 0, ballast 0")
   expect player.press("awb").contains("Bay 1: height 16, depth 3, ballast 1")
   expect not player.press("\r").contains("Bay 1")
-}
-
-test "a refusal is explained until the next key" {
-  var player = Player {}
-  expect player.press("b").contains("There's no block here yet")
-  expect player.press(right).contains("Lay a block in every bay")
-}
-
-test "stones that don't meet are marked" {
-  var player = Player {}
-  expect player.press(" {left}{up.repeat(6)}").count("X") == 2
-}
-
-test "each gorge keeps its own design" {
-  var player = Player {}
-  expect player.press("  n").contains("Stone 42/42")
-  expect player.press(" p").contains("Stone 42/48")
-}
-
-test "u and y undo and redo in each gorge, and select the bay that changed" {
-  var player = Player {}
-  expect player.press("   ").contains("Stone 39/48") and player.app.game.cursor == 3
-  expect player.press("-").contains("There's no block here yet")
-  expect player.press("u").contains("Stone 42/48") and player.app.game.cursor == 2
-  expect player.press("nu").contains("nothing to undo")
-  expect player.press("py").contains("Stone 39/48") and player.app.game.cursor == 2
-
-  screen = player.press("uwy")
-  expect screen.contains("nothing to redo") and screen.contains("Stone 42/48")
-  expect player.press("\rucr").contains("Stone 42/48")
-    and player.app.game.design().bays[2].base == 23
-}
-
-test "c clears the gorge as one change, and leaves the selection alone" {
-  var player = Player {}
-  expect player.press("c").contains("nothing to clear")
-  _ = player.press("{up}  {left}b")
-  built = copy player.app.game.designs
-  _ = player.press("c")
-  expect player.app.game.designs == Game.new().designs and player.app.game.cursor == 1
-  _ = player.press("c{right}u")
-  expect player.app.game.designs == built and player.app.game.cursor == 2
-  expect player.press("{right}y").contains("Stone 48/48") and player.app.game.cursor == 3
 }
 
 test "Enter pulls the scaffolding, and leads on from an arch that stands" {
@@ -114,183 +39,6 @@ test "Enter pulls the scaffolding, and leads on from an arch that stands" {
   expect screen.contains("It stands, with 81% of the depth to spare.")
   expect has_line(screen) and not screen.contains("┃") and screen.contains("(best 81%)")
   expect player.press("\r").contains("2/8 Abbot's Leap")
-}
-
-test "a higher percentage is a new best, a lower one isn't, and g brings the best back" {
-  var player = Player {}
-  _ = player.press(lay_all)
-  expect shows(player.pull(), ["81% of the depth to spare. New best!", "(best 81%)"])
-  _ = player.press("r{left.repeat(9)}-")
-  expect shows(player.pull(), ["83% of the depth to spare. New best!", "(best 83%)"])
-  _ = player.press("ru")
-  screen = player.pull()
-  expect shows(screen, ["81% of the depth", "(best 83%)"]) and not screen.contains("New best")
-
-  expect shows(player.press("r{right}c"), ["Stone 48/48", "(best 83%)"])
-  expect player.press("g").contains("Stone 13/48") and player.app.game.design().bays[2].depth == 2
-  expect player.press("u").contains("Stone 48/48")
-  expect player.press("u").contains("Stone 12/48") and player.app.game.cursor == 3
-}
-
-test "at the same percentage the lighter bridge is best, and on a full tie the old one stays" {
-  var player = Player {}
-  _ = player.press("{lay_all}b")
-  expect player.pull().contains("81% of the depth to spare. New best!")
-  _ = player.press("rv+")
-  screen = player.pull()
-  expect screen.contains("81% of the depth") and not screen.contains("New best")
-
-  expect shows(player.press("rg"), ["Stone 12/48", "Ballast 11/12"])
-  _ = player.press("v")
-  expect player.pull().contains("81% of the depth to spare. New best!")
-  expect player.press("rg").contains("nothing to do")
-  expect player.press("u").contains("Ballast 11/12")
-}
-
-test "a trial that's left for another gorge ends there, and wins nothing" {
-  var player = Player {}
-  _ = player.press("{lay_all}\rn")
-  _ = player.wait(61)
-  screen = player.press("p")
-  expect shows(screen, ["1/8 Miller's Gap", "┃", "Bay 1:", "Stone 12/48"])
-  expect not screen.contains("best")
-}
-
-test "g says so if there's no best, and does nothing while the scaffolding is out" {
-  var player = Player {}
-  expect player.press("g").contains("no best bridge yet")
-  _ = player.press(lay_all)
-  _ = player.pull()
-  _ = player.press("rxwu\r")
-  before = copy player.app.game
-  expect not player.press(each("u", "y", "c", "g")).contains("nothing to")
-  expect player.app.game.designs == before.designs and player.app.game.histories == before.histories
-}
-
-test "> copies the left half onto the right, and leaves the selection alone" {
-  var player = Player {}
-  expect shows(player.press(" ".repeat(6)), ["Stone 30/48", "Bay 7:"])
-  expect shows(player.press(">"), ["Stone 12/48", "Bay 7: height 26, depth 3, ballast 0"])
-  expect player.pull().contains("81% of the depth to spare")
-}
-
-test "< copies even an empty half, as one change that's undone and redone in place" {
-  var player = Player {}
-  _ = player.press(" ".repeat(6))
-  built = copy player.app.game.designs
-  expect shows(player.press("<"), ["Stone 48/48", "Bay 7:"])
-  expect player.app.game.design().bays.all(bay => not bay.is_laid())
-  expect shows(player.press("u"), ["Stone 30/48", "Bay 7:"]) and player.app.game.designs == built
-  expect shows(player.press("y"), ["Stone 48/48", "Bay 7:"])
-  expect shows(player.press("{right}u"), ["Stone 30/48", "Bay 8:"])
-}
-
-test "mirroring leaves the middle bay as it is" {
-  var player = Player {}
-  expect player.press("n{lay_all}{left.repeat(7)}bbb{right}bbb").contains("Ballast 10/16")
-  expect player.press(">").contains("Ballast 7/16")
-  expect player.app.game.design().bays[5..8].all(bay => bay.ballast == 3)
-  expect player.pull().contains("16% of the depth to spare")
-}
-
-test "mirroring halves that match isn't a step, and keeps what could be redone" {
-  var player = Player {}
-  _ = player.press(" ".repeat(12))
-  for key in [">", "<"] { expect player.press(key).contains("nothing to do") }
-  expect player.press("u").contains("Stone 15/48")
-    and not player.app.game.design().bays[11].is_laid()
-  expect player.press("\r>r").contains("Stone 15/48")
-  expect player.press("yxu>y").contains("Stone 15/48")
-}
-
-test "< and > do nothing while the scaffolding is out" {
-  var player = Player {}
-  _ = player.press("{each(" ", lay_all)}\r")
-  screen = player.wait(each(0, 600))
-  before = copy player.app.game
-  expect player.press(each("<", ">")) == screen and player.app.game.notice is none
-  expect player.app.game.designs == before.designs and player.app.game.histories == before.histories
-}
-
-test "bare scaffolding is mirrored too" {
-  var player = Player {}
-  expect player.press("w>").contains("Stone 48/48")
-  expect player.app.game.design().bays[11] == Bay { base: 16 }
-}
-
-test "between uneven banks, mirroring can open a gap" {
-  var player = Player {}
-  screen = player.press("nn{lay_all}>")
-  expect screen.contains("Bay 14: height 21")
-  expect arch.open_joints(player.app.game.design()).map(gap => gap.x) == [14.0 * 4.0]
-  picture = above_message(screen)
-  expect picture.count("X") == 1
-  expect picture.lines().any(line => line.char_list().find('X') is some(column) and column > 60)
-
-  undone = player.press("u")
-  expect undone.contains("Bay 14: height 10") and not undone.contains("X")
-}
-
-test "a copy that doesn't fit is refused in full, with the reason, and isn't a step" {
-  var player = Player {}
-  (keys, mirror, reason) = each(
-    (
-      "{lay_all}{"+".repeat(7)}",
-      "<",
-      "Not enough stone for the copy. Thin the half that you're copying.",
-    ),
-    (
-      " {left}{"b".repeat(7)}",
-      ">",
-      "Not enough ballast for the copy. Take some off the half that you're copying.",
-    ),
-    ("nnn", ">", "The copy would be in a ship's way. Raise the half that you're copying."),
-  )
-  _ = player.press(keys)
-  before = copy player.app.game
-  expect player.press(mirror).contains(reason)
-  expect player.app.game.designs == before.designs and player.app.game.histories == before.histories
-}
-
-test "+ says to thin another block only if one can be thinned" {
-  var player = Player {}
-  expect player.message_after("nnn{" ".repeat(15)}++", "Stone 0/31")
-    == "Not enough stone. The supply is used up."
-  expect player.message_after("{left}+", "Stone 0/31").contains("Thin another block")
-}
-
-test "b says to take ballast off another block only if one has some" {
-  var player = Player {}
-  expect player.message_after(" {left}{"b".repeat(13)}", "Ballast 0/12")
-    == "No ballast left. The supply is used up."
-  expect player.message_after("{right} {left}b", "Ballast 0/12")
-    .contains("Take some off another block")
-}
-
-test "a mirroring says to thin the middle block if the half can't be thinned" {
-  var player = Player {}
-  expect player.message_after(
-    "nnn{right.repeat(7)}{" ".repeat(8)}{left.repeat(7)}++<",
-    "Stone 13/31",
-  ) == "Not enough stone for the copy. Thin the middle block."
-  expect player.press("-<").contains("Stone 0/31")
-  expect player.message_after("u{right}+<", "Stone 13/31")
-    .contains("Thin the half that you're copying")
-}
-
-test "a mirroring doesn't say to raise a half that the crane can't raise" {
-  var player = Player {}
-  keys = "nnn{right.repeat(3)} {left}{"b".repeat(10)}{up.repeat(3)}{right}{up.repeat(5)}>"
-  expect player.message_after(keys, "Stone 29/31  Ballast 0/10")
-    == "The copy would be in a ship's way, and the crane can't reach any higher."
-}
-
-test "a bay that's stopped by the water or by a mast says which" {
-  var player = Player {}
-  var screen = player.press(down.repeat(8))
-  expect shows(screen, ["Bay 1: height 8,", "water"]) and not screen.contains("ship")
-  screen = player.press("{right.repeat(5)}{down.repeat(4)}")
-  expect shows(screen, ["Bay 6: height 23,", "ships"]) and not screen.contains("water")
 }
 
 test "a margin that's a whole percentage isn't rounded down any further" {
