@@ -9,7 +9,7 @@ import ./landscape { ripple_period }
 import ./save_file { SaveFile }
 import ./view
 
-pub const tick = 33ms
+const tick = 33ms
 
 pub type App { pub game: Game, pub autosave: Autosave, is_help_open: Bool = false }
 

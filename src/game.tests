@@ -1,4 +1,5 @@
 import random
+import ./solutions
 
 // A game with two blocks laid, and a trial of them in which every tick panics.
 pub fn broken() -> Game {
@@ -73,4 +74,21 @@ test "a long history can be undone to the start, and redone to the end" {
 
 test "each notice that there's nothing to do reads in full at 80 columns, after the margin" {
   expect each(NothingToDo.all).message.char_count() < 80
+}
+
+test "a bridge is never shown as falling short at any moment of its trial" {
+  level = each(0..8)
+  fresh = Game.new()
+  var designs = copy fresh.designs
+  designs[level] = solutions.bridge(level)
+  var state = Game.resume(designs, fresh.bests, level)
+  for action in [Action.go_on, :restore, :go_on] {
+    state.act(action)
+    while state.is_moving() {
+      expect state.shortfall() is none and state.trial?.verdict.stands() == true
+      state.tick()
+    }
+
+    expect state.shortfall() is none and state.bests[level] is not none
+  }
 }
