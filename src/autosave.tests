@@ -10,10 +10,31 @@ import server/scenarios {
 import extra/tui
 import ./design { Bay }
 import ./main as program
+import ./play/player { lay_all, message }
 import ./solutions
 
+with scenarios
+
 const usual_save = "/home/player/.local/share/arch-over-the-gorge/save.json"
-const lay_all = " ".repeat(16)
+
+// The tests' save is two folders down, both of which the game has to make.
+const top_folder: Path = "a"
+const save_folder: Path = "{top_folder}/b"
+const save_path: Path = "{save_folder}/save"
+const save_name = save_path.display()
+const usual_arguments = "--save {save_path}"
+
+// Runs the scene on a machine that has the game, these variables and these files.
+fn on_machine(settings: [Str] = [], files: [(Str, [u8])] = [], scene: fn()) {
+  scenarios.run(program.main, autostart: false, settings: settings, files: files, scene)
+}
+
+fn read_save() -> Text? { read_file(save_name) }
+fn write_save(contents: Str) { write_file(save_name, contents) }
+fn remove_lock() { remove_file("{save_name}.lock") }
+
+// What's in the save of a game with nothing built.
+fn fresh_save() -> Text { Save.of(Game.new()).encode() }
 
 // As it is after a write that failed for this reason.
 pub fn failed(reason: LogLine) -> Autosave {
@@ -37,7 +58,7 @@ fn press(app: HostProcess, keys: Str, expected: Str) {
   expect screen(app).contains(expected)
 }
 
-fn start(arguments: Str = "--save a/b/save") -> HostProcess {
+fn start(arguments: Str = usual_arguments) -> HostProcess {
   app = start_command(arguments, has_terminal: true)
   press(app, "", "q quit")
   app
@@ -49,7 +70,7 @@ fn quit(app: HostProcess) {
 }
 
 // How many blocks the first gorge has, in the save as it is now.
-fn saved_blocks(path: Str = "a/b/save") -> Int {
+fn saved_blocks(path: Str = save_name) -> Int {
   contents = read_file(path) else panic("there's no save")
   Save.decode(contents).resume().designs[0].bays.count(bay => bay.is_laid())
 }
@@ -66,9 +87,8 @@ fn stop(app: HostProcess, end: End) {
   }
 }
 
-test "however the game ends, it reopens in the same gorge with every design and best"
-    with scenarios {
-  scenarios.run(program.main, autostart: false, () => {
+test "however the game ends, it reopens in the same gorge with every design and best" {
+  on_machine(() => {
     first = start()
     press(first, "{lay_all}\r", "New best!")
     press(first, "\r{lay_all}\r", "Out comes")
@@ -85,8 +105,8 @@ test "however the game ends, it reopens in the same gorge with every design and 
   })
 }
 
-test "a mirroring is saved like any other change" with scenarios {
-  scenarios.run(program.main, autostart: false, () => {
+test "a mirroring is saved like any other change" {
+  on_machine(() => {
     first = start()
     press(first, "{lay_all}w+b", "Ballast 11/12")
     wait(1s)
@@ -108,22 +128,22 @@ test "a mirroring is saved like any other change" with scenarios {
   })
 }
 
-test "the save is in the user's folder for data, even if nothing was built" with scenarios {
+test "the save is in the user's folder for data, even if nothing was built" {
   (setting, path) = each(
     ("LANG=C.UTF-8", usual_save),
     ("XDG_DATA_HOME=", usual_save),
     ("XDG_DATA_HOME=/data", "/data/arch-over-the-gorge/save.json"),
   )
-  scenarios.run(program.main, autostart: false, settings: ["HOME=/home/player", setting], () => {
+  on_machine(settings: ["HOME=/home/player", setting], () => {
     quit(start(""))
     expect saved_blocks(path) == 0
   })
 }
 
-test "LOCALAPPDATA comes before HOME, and XDG_DATA_HOME before both" with scenarios {
+test "LOCALAPPDATA comes before HOME, and XDG_DATA_HOME before both" {
   (setting, folder) = each(("LANG=C.UTF-8", "/local"), ("XDG_DATA_HOME=/data", "/data"))
   settings = ["HOME=/home/player", "LOCALAPPDATA=/local", setting]
-  scenarios.run(program.main, autostart: false, settings: settings, () => {
+  on_machine(settings: settings, () => {
     quit(start(""))
     for other in ["/home/player/.local/share", "/local", "/data"] {
       expect (read_file("{other}/arch-over-the-gorge/save.json") is not none) == (other == folder)
@@ -131,17 +151,16 @@ test "LOCALAPPDATA comes before HOME, and XDG_DATA_HOME before both" with scenar
   })
 }
 
-test "with no usual place, the game asks for --save" with scenarios {
-  scenarios.run(program.main, autostart: false, () => {
+test "with no usual place, the game asks for --save" {
+  on_machine(() => {
     result = run_command("")
     expect result.exit_code == 1
     expect result.stderr == "arch: HOME: it isn't set, so name a save with --save\n"
   })
 }
 
-test "--help lists --save, a wrong option is one line and exit 2, and neither makes a file"
-    with scenarios {
-  scenarios.run(program.main, autostart: false, settings: ["HOME=home"], () => {
+test "--help lists --save, a wrong option is one line and exit 2, and neither makes a file" {
+  on_machine(settings: ["HOME=home"], () => {
     before = all_names()
     help = run_command("--help")
     expect help.exit_code == 0 and help.stdout.contains("--save PATH")
@@ -154,8 +173,8 @@ test "--help lists --save, a wrong option is one line and exit 2, and neither ma
   })
 }
 
-test "each change is written within a second, even while keys keep coming" with scenarios {
-  scenarios.run(program.main, autostart: false, () => {
+test "each change is written within a second, even while keys keep coming" {
+  on_machine(() => {
     app = start()
     for count in 1..=12 {
       app.type_text(" ")
@@ -169,8 +188,8 @@ test "each change is written within a second, even while keys keep coming" with 
   })
 }
 
-test "a change is written before Ctrl-Z suspends the game" with scenarios {
-  scenarios.run(program.main, autostart: false, () => {
+test "a change is written before Ctrl-Z suspends the game" {
+  on_machine(() => {
     app = start()
     app.type_text(" \x1a")
     wait(100ms)
@@ -187,14 +206,14 @@ fn check_refused(path: Str, reason: Str) {
   expect read_file(path) == before
 }
 
-test "a bad save is refused in one line that names it, and is left as it was" with scenarios {
+test "a bad save is refused in one line that names it, and is left as it was" {
   good = save.finished()
   var greedy = copy good, boastful = copy good
   greedy.gorges[0].design = good.gorges[0].design.map(bay => Bay { ..bay, depth: 4 })
   greedy.gorges[0].design[0].depth += 1
   boastful.gorges[4].best = solutions.as_laid(4).bays
   whole = good.encode()
-  scenarios.run(program.main, autostart: false, () => {
+  on_machine(() => {
     for (contents, reason) in [
       (Text("hello"), "damaged"),
       ("", "damaged"),
@@ -212,8 +231,8 @@ test "a bad save is refused in one line that names it, and is left as it was" wi
   })
 }
 
-test "a path that can't be saved to is refused, and nothing is made" with scenarios {
-  scenarios.run(program.main, autostart: false, () => {
+test "a path that can't be saved to is refused, and nothing is made" {
+  on_machine(() => {
     before = all_names()
     check_refused(each("saves/", "z/../up.json"), "folder")
     expect all_names() == before
@@ -224,11 +243,11 @@ fn all_names() -> List<Text> {
   main_host().run_function(() => io.walk(".", _ => true).map(entry => entry.name))
 }
 
-test "any path is either saved to, or refused with nothing made" with scenarios {
+test "any path is either saved to, or refused with nothing made" {
   set_time_limit(120s)
   names = ["new", "old", "link", ".", "..", ""]
   path = "x/y/z/{each(names)}/{each(names)}/{each(names)}"
-  scenarios.run(program.main, autostart: false, () => {
+  on_machine(() => {
     write_file("x/y/z/old/file", "")
     main_host().run_function(() => file_details.make_symlink("gone/save", "x/y/z/link"))
     before = all_names()
@@ -244,15 +263,18 @@ test "any path is either saved to, or refused with nothing made" with scenarios 
   })
 }
 
-test "a second game on a save is refused under any name, and the first still saves" with scenarios {
-  scenarios.run(program.main, autostart: false, () => {
+test "a second game on a save is refused under any name, and the first still saves" {
+  on_machine(() => {
     first = start()
-    check_refused("a/b/save", "another game")
+    check_refused(save_name, "another game")
     press(first, " ", "Stone 45/48")
     wait(1s)
-    main_host().run_function(() => file_details.make_symlink("a/b/save", "link"))
-    for path in ["a/b/save", "a/../a/b/save", "link"] { check_refused(path, "another game") }
-    quit(start("--save a/b/other"))
+    main_host().run_function(() => file_details.make_symlink(save_path, "link"))
+    for path in [save_name, "{top_folder}/../{save_path}", "link"] {
+      check_refused(path, "another game")
+    }
+
+    quit(start("--save {save_folder}/other"))
 
     press(first, " ", "Stone 42/48")
     wait(1s)
@@ -270,9 +292,8 @@ fn start_failing() -> HostProcess {
   app
 }
 
-test "while the save can't be written, q warns, and only a second q straight after quits"
-    with scenarios {
-  scenarios.run(program.main, autostart: false, () => {
+test "while the save can't be written, q warns, and only a second q straight after quits" {
+  on_machine(() => {
     app = start_failing()
     press(app, "q", "Press q again")
     press(app, " ", "Stone 42/48")
@@ -288,8 +309,8 @@ test "while the save can't be written, q warns, and only a second q straight aft
   })
 }
 
-test "once the save can be written again, it is, and one q quits" with scenarios {
-  scenarios.run(program.main, autostart: false, () => {
+test "once the save can be written again, it is, and one q quits" {
+  on_machine(() => {
     app = start_failing()
     (keys, blocks) = each((" ", 2), ("q", 1), ("u", 0))
     app.type_text(keys)
@@ -303,8 +324,8 @@ test "once the save can be written again, it is, and one q quits" with scenarios
   })
 }
 
-test "q warns of a change that can't be saved, however soon it follows" with scenarios {
-  scenarios.run(program.main, autostart: false, () => {
+test "q warns of a change that can't be saved, however soon it follows" {
+  on_machine(() => {
     app = start()
     set_disk_fault(:full)
     press(app, " q", "Press q again")
@@ -313,36 +334,36 @@ test "q warns of a change that can't be saved, however soon it follows" with sce
   })
 }
 
-test "a save that can't be written or locked opens, and is written once it can be" with scenarios {
-  scenarios.run(program.main, autostart: false, () => {
-    write_file("a/b/save", Save.of(Game.new()).encode())
-    main_host().run_function(() => file_details.chmod("a/b", 0o500))
+test "a save that can't be written or locked opens, and is written once it can be" {
+  on_machine(() => {
+    write_save(fresh_save())
+    main_host().run_function(() => file_details.chmod(save_folder, 0o500))
     app = start()
     press(app, " ", "Not saved")
-    main_host().run_function(() => file_details.chmod("a/b", 0o700))
+    main_host().run_function(() => file_details.chmod(save_folder, 0o700))
     wait(1s)
     expect saved_blocks() == 1
-    check_refused("a/b/save", "another game")
+    check_refused(save_name, "another game")
     quit(app)
   })
 }
 
-test "if the save's folder is removed, the next change makes it and locks it again" with scenarios {
-  scenarios.run(program.main, autostart: false, () => {
+test "if the save's folder is removed, the next change makes it and locks it again" {
+  on_machine(() => {
     app = start()
-    main_host().run_function(() => io.remove_tree("a"))
+    main_host().run_function(() => io.remove_tree(top_folder))
     press(app, " ", "Stone 45/48")
     wait(1s)
     expect saved_blocks() == 1
-    check_refused("a/b/save", "another game")
+    check_refused(save_name, "another game")
     quit(app)
   })
 }
 
-test "a game that has lost its lock never overwrites what another has saved" with scenarios {
-  scenarios.run(program.main, autostart: false, () => {
+test "a game that has lost its lock never overwrites what another has saved" {
+  on_machine(() => {
     first = start()
-    main_host().run_function(() => io.remove("a/b/save.lock"))
+    remove_lock()
     second = start()
     press(second, "{lay_all}\r", "New best!")
     press(first, " ", "Not saved")
@@ -365,17 +386,17 @@ fn make_backup() -> Text {
 // Writes into the save's file, as cp does, or renames another onto it.
 fn put_in_save(contents: Str, is_renamed: Bool) {
   main_host().run_function(() => if is_renamed {
-    io.save("a/b/copy", contents)
-    io.rename("a/b/copy", "a/b/save")
+    io.save("{save_folder}/copy", contents)
+    io.rename("{save_folder}/copy", save_path)
   } else {
-    file = io.open_to_write("a/b/save")
+    file = io.open_to_write(save_path)
     file.resize(0)
     file.add(contents)
   })
 }
 
-test "a backup that's copied over the save is kept, however the game ends" with scenarios {
-  scenarios.run(program.main, autostart: false, () => {
+test "a backup that's copied over the save is kept, however the game ends" {
+  on_machine(() => {
     backup = make_backup()
     quit(start())
     app = start()
@@ -383,7 +404,7 @@ test "a backup that's copied over the save is kept, however the game ends" with 
     end = each(End.all)
     stop(app, end)
     expect app.wait_for_exit(1s) is some(code) and (code == 0) == (end is :key)
-    expect read_file("a/b/save") == backup
+    expect read_save() == backup
     expect not app.terminal_output().contains("couldn't write")
     press(start(), "", "(best 81%)")
   })
@@ -400,11 +421,11 @@ fn start_overtaken(backup: Str) -> HostProcess {
   app
 }
 
-test "a change isn't written over a backup, and is once the backup is moved away" with scenarios {
-  scenarios.run(program.main, autostart: false, () => {
+test "a change isn't written over a backup, and is once the backup is moved away" {
+  on_machine(() => {
     backup = make_backup()
     app = start_overtaken(backup)
-    main_host().run_function(() => io.rename("a/b/save", "moved"))
+    main_host().run_function(() => io.rename(save_path, "moved"))
     press(app, " ", "Stone 42/48")
     wait(1s)
     expect not screen(app).contains("Not saved")
@@ -416,29 +437,28 @@ test "a change isn't written over a backup, and is once the backup is moved away
 
 // Presses q at the warning, which has to give this reason, as does the closing line.
 fn quit_unsaved(app: HostProcess, reason: Str) {
-  expect screen(app).lines()[22].lower_ascii().contains(reason)
+  expect message(screen(app)).lower_ascii().contains(reason)
   app.type_text("q")
   expect app.wait_for_exit(1s) == 1
-  expect app.terminal_output().contains("couldn't write the save a/b/save: {reason}")
+  expect app.terminal_output().contains("couldn't write the save {save_path}: {reason}")
 }
 
-test "quitting with a change that a backup is in the way of says so, and fails" with scenarios {
-  scenarios.run(program.main, autostart: false, () => {
+test "quitting with a change that a backup is in the way of says so, and fails" {
+  on_machine(() => {
     backup = make_backup()
     quit_unsaved(start_overtaken(backup), "the save was changed by something else")
-    expect read_file("a/b/save") == backup
+    expect read_save() == backup
   })
 }
 
 fn replace_folder_by_file() {
-  main_host().run_function(() => io.remove_tree("a/b"))
-  write_file("a/b", "")
+  main_host().run_function(() => io.remove_tree(save_folder))
+  write_file(save_folder.display(), "")
 }
 
-test "if the save's folder becomes a file, quitting says so, and Ctrl-C keeps its code"
-    with scenarios {
+test "if the save's folder becomes a file, quitting says so, and Ctrl-C keeps its code" {
   reason = "part of the save's path isn't a folder"
-  scenarios.run(program.main, autostart: false, () => {
+  on_machine(() => {
     app = start()
     replace_folder_by_file()
     press(app, " ", "Not saved")
@@ -464,24 +484,23 @@ table Trouble    | reason: Str {
 
 // Removes the save, and keeps it from being written anew.
 fn cause(trouble: Trouble) {
-  remove_file("a/b/save")
+  remove_file(save_name)
   match trouble {
     :full_disk => set_disk_fault(:full)
     :failing_disk => set_disk_fault(:error, checks_next_run: false)
-    :closed_folder => main_host().run_function(() => file_details.chmod("a/b", 0o500))
+    :closed_folder => main_host().run_function(() => file_details.chmod(save_folder, 0o500))
     :folder_is_file => replace_folder_by_file()
-    :save_is_folder => write_file("a/b/save/file", "")
+    :save_is_folder => write_file("{save_path}/file", "")
     :other_game => {
-      remove_file("a/b/save.lock")
+      remove_lock()
       _ = start()
     }
-    :other_contents => write_file("a/b/save", "hello")
+    :other_contents => write_save("hello")
   }
 }
 
-test "whatever keeps a change out of the save, q warns with the reason and then fails"
-    with scenarios {
-  scenarios.run(program.main, autostart: false, () => {
+test "whatever keeps a change out of the save, q warns with the reason and then fails" {
+  on_machine(() => {
     app = start()
     trouble = each(Trouble.all)
     cause(trouble)
@@ -490,8 +509,8 @@ test "whatever keeps a change out of the save, q warns with the reason and then 
   })
 }
 
-test "a change isn't saved if its save has gone, and can't be written anew" with scenarios {
-  scenarios.run(program.main, autostart: false, () => {
+test "a change isn't saved if its save has gone, and can't be written anew" {
+  on_machine(() => {
     app = start()
     app.type_text(" ")
     wait(1s)
@@ -502,27 +521,25 @@ test "a change isn't saved if its save has gone, and can't be written anew" with
   })
 }
 
-test "with no change, q quits at once whatever the trouble" with scenarios {
-  scenarios.run(program.main, autostart: false, () => {
+test "with no change, q quits at once whatever the trouble" {
+  on_machine(() => {
     app = start()
     cause(each(Trouble.all))
     quit(app)
   })
 }
 
-test "a missing save that can't be made is reported, but with no change that's no failure"
-    with scenarios {
-  scenarios.run(program.main, autostart: false, () => {
+test "a missing save that can't be made is reported, but with no change that's no failure" {
+  on_machine(() => {
     app = start()
     set_disk_fault(:full)
     quit(app)
-    expect app.terminal_output().contains("couldn't write the save a/b/save: the disk is full")
+    expect app.terminal_output().contains("couldn't write the save {save_path}: the disk is full")
   })
 }
 
-test "a write that succeeds takes the warning back, so that q warns of the next failure"
-    with scenarios {
-  scenarios.run(program.main, autostart: false, () => {
+test "a write that succeeds takes the warning back, so that q warns of the next failure" {
+  on_machine(() => {
     app = start_failing()
     press(app, "q", "Press q again")
     set_disk_fault(:ok)
@@ -533,21 +550,21 @@ test "a write that succeeds takes the warning back, so that q warns of the next 
   })
 }
 
-test "a backup that lands while a write waits for the disk is kept" with scenarios {
-  scenarios.run(program.main, autostart: false, () => {
+test "a backup that lands while a write waits for the disk is kept" {
+  on_machine(() => {
     app = start()
     set_disk_fault(:slow(2s))
     app.type_text(" ")
     wait(1s)
-    write_file("a/b/save", "the backup")
+    write_save("the backup")
     press(app, "", "Not saved")
-    expect read_file("a/b/save") == "the backup"
+    expect read_save() == "the backup"
     app.signal(:kill)
   })
 }
 
-test "a write that fails halfway isn't taken for something else's" with scenarios {
-  scenarios.run(program.main, autostart: false, () => {
+test "a write that fails halfway isn't taken for something else's" {
+  on_machine(() => {
     app = start()
     set_disk_fault(:error_after(each(0, 1)))
     press(app, " ", "Not saved")
@@ -559,28 +576,28 @@ test "a write that fails halfway isn't taken for something else's" with scenario
   })
 }
 
-test "whatever else is put in the save stays there, and nothing else stops a write" (seed: u32)
-    with scenarios {
+test "whatever else is put in the save stays there, and nothing else stops a write" (seed: u32) {
   set_time_limit(120s)
   others = [save.finished().encode(), "hello", ""]
-  scenarios.run(program.main, autostart: false, () => {
+  on_machine(() => {
     var rng = random.new(seed), foreign: Text? = none
-    if rng.chance(0.5) { write_file("a/b/save", Save.of(Game.new()).encode()) }
+    if rng.chance(0.5) { write_save(fresh_save()) }
     app = start()
     for _ in 0..rng.below(8) {
       match rng.below(5) {
         0 => {
           other = others[rng.below(others.size)]
-          main_host().run_function(() => io.make_folders("a/b"))
+          main_host().run_function(() => io.make_folders(save_folder))
           put_in_save(other, is_renamed: rng.chance(0.5))
           foreign = other
         }
         1 => {
-          main_host()
-            .run_function(() => io.remove_tree(if rng.chance(0.5) { "a" } else { "a/b/save" }))
+          main_host().run_function(
+            () => io.remove_tree(if rng.chance(0.5) { top_folder } else { save_path })
+          )
           foreign = none
         }
-        2 => main_host().run_function(() => io.remove("a/b/save.lock"))
+        2 => remove_lock()
         else => {
           app.type_text("w")
           wait(400ms)
@@ -588,34 +605,29 @@ test "whatever else is put in the save stays there, and nothing else stops a wri
         }
       }
 
-      if foreign is some(kept) { expect read_file("a/b/save") == kept }
+      if foreign is some(kept) { expect read_save() == kept }
     }
 
     app.type_text(["", "w", "q"][rng.below(3)])
     stop(app, End.all[rng.below(End.all.size)])
     wait(1s)
-    if foreign is some(kept) { expect read_file("a/b/save") == kept }
+    if foreign is some(kept) { expect read_save() == kept }
     app.signal(:kill)
   })
 }
 
-test "a kill, a power cut or a failing disk at any moment leaves a save that opens" with scenarios {
+test "a kill, a power cut or a failing disk at any moment leaves a save that opens" {
   set_time_limit(120s)
-  scenarios.run(
-    program.main,
-    autostart: false,
-    files: [("a/b/save", Save.of(Game.new()).encode())],
-    () => {
-      simulate(() => {
-        app = start_command("--save a/b/save", has_terminal: true)
-        app.type_text("  ")
-        wait(400ms)
-        app.type_text("  ")
-        app.signal(:term)
-        _ = app.wait_for_exit(10s)
-      })
+  on_machine(files: [(save_name, fresh_save())], () => {
+    simulate(() => {
+      app = start_command(usual_arguments, has_terminal: true)
+      app.type_text("  ")
+      wait(400ms)
+      app.type_text("  ")
+      app.signal(:term)
+      _ = app.wait_for_exit(10s)
+    })
 
-      expect saved_blocks() <= 4
-    },
-  )
+    expect saved_blocks() <= 4
+  })
 }

@@ -1,6 +1,6 @@
 // The help, and the bar of keys that leads to it.
 import /src/game { Game }
-import ./player { Player, lay_all, message_row, right, shows, up }
+import ./player { Player, lay_all, message_row, shows, up }
 
 test "? lists the keys, and nothing is built behind it" {
   var player = Player {}

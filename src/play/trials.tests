@@ -1,5 +1,4 @@
 // From pulling the scaffolding to winning, or to restoring the design.
-import /src/arch { Cart }
 import ./player {
   Player, above_message, has_line, keys_to_bridge, lay_all, left, message, shows, up,
 }
