@@ -103,9 +103,7 @@ fn check_verdict(design: Design, cart: Cart) {
   expect model.has_line_within(joints, share + 1, precision)
   expect not model.has_line_within(joints, share - 1, precision)
 
-  percent = margin_with(design, cart)
-  expect model.has_line_within(joints, 100 - percent, 100)
-  expect not model.has_line_within(joints, 99 - percent, 100)
+  expect model.has_margin([joints], margin_with(design, cart))
 
   if verdict.outcome is :hinges(pivots) {
     expect 3 <= pivots.size <= 4
@@ -120,8 +118,7 @@ fn check_verdict(design: Design, cart: Cart) {
     }
   } else {
     :stands(margin) = verdict.outcome else panic("there's no gap")
-    expect model.has_line_within(joints, 100 - margin, 100)
-    expect not model.has_line_within(joints, 99 - margin, 100)
+    expect model.has_margin([joints], margin)
   }
 }
 

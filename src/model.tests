@@ -84,6 +84,12 @@ pub fn has_line_within(row: [Joint], share: Int, whole: Int) -> Bool {
   }))
 }
 
+// Whether every row can spare this percentage of its depth, and some row can't spare 1% more.
+pub fn has_margin(rows: [List<Joint>], percent: Int) -> Bool {
+  rows.all(row => has_line_within(row, 100 - percent, 100))
+    and not rows.all(row => has_line_within(row, 99 - percent, 100))
+}
+
 pub fn stands(design: Design, cart: Cart) -> Bool {
   joints(design, cart) is some(row) and has_line(row)
 }

@@ -50,8 +50,7 @@ test "each best gets its percentage from its design" {
       model.joints(kept.design, cart) else panic("a bridge has no gap")
     })
 
-    expect rows.all(row => model.has_line_within(row, 100 - kept.margin, 100))
-    expect not rows.all(row => model.has_line_within(row, 99 - kept.margin, 100))
+    expect model.has_margin(rows, kept.margin)
   }
 }
 

@@ -158,7 +158,8 @@ fn check_verdict_shown(state: Game, columns: Size, rows: Size) {
   if current.phase is not :crossing { check_arrows(screen, current.verdict) }
 }
 
-fn as_laid(level: Size) -> Game {
+// A game in this gorge, whose design is solutions.as_laid.
+fn game_as_laid(level: Size) -> Game {
   var state = Game.new()
   for _ in 0..level { state.act(:next_gorge) }
   for _ in 0..state.design().bays.size { state.act(:build(:change(:lay))) }
@@ -171,14 +172,15 @@ fn Game.change_bay(edit self, at: Int, change: Change) {
   @act(:build(:change(change)))
 }
 
-fn bridge(level: Size) -> Game {
-  var state = as_laid(level)
+// A game in this gorge, whose design is solutions.bridge.
+fn game_with_bridge(level: Size) -> Game {
+  var state = game_as_laid(level)
   for (at, change) in solutions.changes(level) { state.change_bay(at, change) }
   state
 }
 
 // Pulls the scaffolding, and waits until the arch either stands or is about to fall.
-fn Game.pull(edit self) {
+fn Game.pull_until_verdict(edit self) {
   @act(:go_on)
   while @trial?.phase is some(:striking | :crossing) { @tick() }
 }
@@ -187,16 +189,16 @@ fn Game.pull(edit self) {
 const sizes: List<(Size, Size)> = [(40, 9), (80, 20), (150, 45)]
 
 test "the line and its arrows are drawn where the verdict puts them, before and after the fall" {
-  var state = as_laid(each(0..8))
+  var state = game_as_laid(each(0..8))
   (columns, rows) = sizes[each(0..sizes.size)]
-  state.pull()
+  state.pull_until_verdict()
   check_verdict_shown(state, columns, rows)
   while state.is_moving() { state.tick() }
   check_verdict_shown(state, columns, rows)
 }
 
 test "the line follows the cart across" {
-  var state = bridge(4)
+  var state = game_with_bridge(4)
   state.act(:go_on)
   for _ in 0..each(60, 100, 140) { state.tick() }
   expect state.trial?.phase is some(:crossing)
@@ -224,48 +226,48 @@ fn check_whole_cart(state: Game, axle: Int, columns: Size, rows: Size) {
 }
 
 test "the whole of the waiting cart is on a screen of 115 by 40" {
-  check_whole_cart(as_laid(7), -5, 115, 36)
+  check_whole_cart(game_as_laid(7), -5, 115, 36)
 }
 
 test "any window from 80 by 24 up shows the whole cart, on either bank" (seed: u32) {
   set_time_limit(120s)
   var rng = random.new(seed)
-  var state = bridge([4, 6, 7][rng.below(3)])
+  var state = game_with_bridge([4, 6, 7][rng.below(3)])
   (columns, rows) = (80 + rng.below(100), 20 + rng.below(30))
   check_whole_cart(state, -5, columns, rows)
-  state.pull()
+  state.pull_until_verdict()
   check_whole_cart(state, state.design().gorge.span() + 5, columns, rows)
 }
 
 test "the arrows are in the same places on the restored design" {
-  var state = as_laid(each(1..8))
-  state.pull()
+  var state = game_as_laid(each(1..8))
+  state.pull_until_verdict()
   verdict = state.trial?.verdict else panic("the scaffolding is up")
   state.act(:restore)
   check_arrows(screen_of(state, 80, 20), verdict)
 }
 
 test "an arrow that's down by the river stays on the restored design" {
-  var state = as_laid(7)
+  var state = game_as_laid(7)
   for _ in 0..5 { state.change_bay(0, :lower) }
-  state.pull()
+  state.pull_until_verdict()
   state.act(:restore)
   expect screen_of(state, 80, 20).cells.count(cell => cell.is_arrow()) == 4
 }
 
 test "a narrow escape at the left cliff is red even in the smallest window" {
-  var state = as_laid(1)
+  var state = game_as_laid(1)
   state.change_bay(3, :raise)
-  state.pull()
+  state.pull_until_verdict()
   expect state.trial is some(current) and current.verdict.line[0].escapes
   check_verdict_shown(state, 40, each(9, 10))
 }
 
 test "an X marks each gap" {
-  var state = as_laid(0)
+  var state = game_as_laid(0)
   for _ in 0..6 { state.change_bay(2, :raise) }
   state.change_bay(8, :lift_off)
-  state.pull()
+  state.pull_until_verdict()
 
   // The raised block leaves openings from 25.25 to 26.75 and from 27.75 to 29.25.
   gaps = [Point { x: 8.0, y: 26.0 }, Point { x: 12.0, y: 28.5 }, Point { x: 34.0, y: 25.0 }]
@@ -274,7 +276,7 @@ test "an X marks each gap" {
 
 // The line is read against the stone, so that has to be in the right place too.
 test "the stone is drawn where the verdict takes it to be" {
-  var state = bridge(each(0..8))
+  var state = game_with_bridge(each(0..8))
   state.act(:go_on)
   for _ in 0..striking_ticks { state.tick() }
   screen = screen_of(state, 150, 45, has_color: false)
@@ -291,20 +293,20 @@ test "the stone is drawn where the verdict takes it to be" {
 test "any verdict is drawn truly, in a window of any size" (seed: u32) {
   set_time_limit(120s)
   var rng = random.new(seed)
-  var state = bridge(rng.below(8))
+  var state = game_with_bridge(rng.below(8))
   changes = Change.all.filter(change => change is not :lift_off)
   for _ in 0..rng.below(30) {
     state.change_bay(rng.below(state.design().bays.size), changes[rng.below(changes.size)])
   }
 
-  state.pull()
+  state.pull_until_verdict()
   check_verdict_shown(state, 40 + rng.below(50), 9 + rng.below(16))
 }
 
 test "nothing hides the line or a mark, before the fall, after it or while rebuilding" (seed: u32) {
   set_time_limit(120s)
   var rng = random.new(seed)
-  var state = bridge(rng.below(8))
+  var state = game_with_bridge(rng.below(8))
   (columns, rows) = (40 + rng.below(50), 9 + rng.below(16))
 
   // Lowering the blocks at one end takes the line and the marks down to the river.
@@ -315,7 +317,7 @@ test "nothing hides the line or a mark, before the fall, after it or while rebui
     }
   }
 
-  state.pull()
+  state.pull_until_verdict()
   verdict = state.trial?.verdict else panic("the scaffolding is up")
   gaps = if verdict.outcome is :gaps(found) { found } else { [] }
   for _ in 0..2 {
@@ -333,7 +335,7 @@ test "nothing hides the line or a mark, before the fall, after it or while rebui
 test "without color, any window shows each block and the selection" (seed: u32) {
   set_time_limit(120s)
   var rng = random.new(seed)
-  var state = bridge(rng.below(8))
+  var state = game_with_bridge(rng.below(8))
   count = state.design().bays.size
   for _ in 0..rng.below(12) {
     state.change_bay(rng.below(count), Change.all[rng.below(Change.all.size)])
@@ -357,7 +359,7 @@ test "without color, any window shows each block and the selection" (seed: u32) 
 }
 
 test "rounding leaves no speck of stone in an empty bay" {
-  var state = bridge(5)
+  var state = game_with_bridge(5)
   state.change_bay(1, :lift_off)
   state.act(:right)
   cells = screen_of(state, 80, 18, has_color: false).cells

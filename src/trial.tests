@@ -41,10 +41,7 @@ fn check_crossing(design: Design) -> Int {
   places = List.filled_by(design.gorge.span() + 1, x => Cart { weight, x })
   rows = places.filter_map(cart => model.joints(design, cart))
   expect rows.is_empty() == (trial.least_margin is none)
-  if trial.least_margin is some(least) {
-    expect rows.all(row => model.has_line_within(row, 100 - least, 100))
-    expect not rows.all(row => model.has_line_within(row, 99 - least, 100))
-  }
+  if trial.least_margin is some(least) { expect model.has_margin(rows, least) }
 
   if places.first_where(cart => not model.stands(design, cart)) is some(weak) {
     expect trial.phase is :fallen(_) and stop == if weak.x == 0 { -road.run_up } else { weak.x }
