@@ -1,7 +1,7 @@
 // Types into the built program, PROGRAM, on a terminal of its own, and checks what it draws.
 //
 // It bridges the first gorge, lets the second fall, and restores it. Then it checks that the
-// game reopens there, and mirrors each way. The rest is in view.tests and autosave.tests.
+// game reopens there, and mirrors each way. The rest is in src/play/ and the save's tests.
 import exec
 import net
 import settings
